@@ -1,0 +1,20 @@
+# Notes
+
+## Open questions about the spec
+- **Is a copy of an uninitialised value reported again?** After `y = x`, where x was never written,
+  the read of x is reported and a later read of y isn't, since y was written. It resolves to x's
+  initial value. So one mistake gives one report.
+- **May redundant groups of merges be removed?** The spec lets irreducible flow leave them. Copies
+  can also make one in reducible flow, as when a loop swaps two equal variables, and the spec doesn't
+  allow for that. So every such group is removed, whatever the flow.
+
+## Rules that must always hold
+1. Along any path from the entry, a read gives the value that an ordinary variable would hold.
+2. A read is reported as uninitialised exactly when some path reaches it without writing its
+   variable. Every other read that can run resolves to one definition.
+3. Sealing early or late makes no difference to the result.
+4. No merge of just one value survives.
+5. Code that can't run has no effect on code that can: it causes no merge and no report.
+6. The verifier accepts a function exactly when each value is defined once, every path to a use
+   passes its definition, and each merge has one input for each predecessor.
+7. A call that would make an earlier answer wrong is refused, and changes nothing.

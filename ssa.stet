@@ -1,0 +1,3 @@
+// Builds static single assignment form over your own variables and instructions.
+
+pub module
