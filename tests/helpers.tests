@@ -1,0 +1,46 @@
+// An instruction type for the tests, and short ways to write a function by hand.
+import ssa { BasicBlock, Block, Function, InitialValue, Instruction, Merge, Statement, Value }
+
+pub data Op { arguments: List<Value> = [] }
+
+pub Op is Instruction {
+  fn operands(self) -> List<Value> { @arguments }
+
+  fn rewrite_operands(edit self, replacement: pure fn(Value) -> Value) {
+    for edit argument in @arguments { argument = replacement(argument) }
+  }
+}
+
+pub Op is Shown {
+  fn text(self) -> Text { "op({@arguments.map(argument => "{argument}").join(", ")})" }
+}
+
+pub fn b(index: Int) -> Block { Block { index: u32(index) } }
+pub fn v(index: Int) -> Value { Value { index: u32(index) } }
+
+pub fn statement(value: Int, operands: [Int]) -> Statement<Op> {
+  Statement { value: v(value), instruction: Op { arguments: operands.map(v) } }
+}
+
+// Each input is a block's number and a value's.
+pub fn merge(value: Int, inputs: [(Int, Int)]) -> Merge<Text> {
+  Merge {
+    value: v(value),
+    variable: "x",
+    inputs: Map.of(inputs, ((source, input)) => (b(source), v(input))),
+  }
+}
+
+// A loop with its header in b1, its body in b2 and its exit in b3.
+pub fn counting_loop() -> Function<Text, Op> {
+  Function {
+    value_count: 5,
+    initial_values: [InitialValue { value: v(0), variable: "step" }],
+    blocks: [
+      BasicBlock { statements: [statement(1, [])], successors: [b(1)] },
+      BasicBlock { merges: [merge(2, [(0, 1), (2, 3)])], successors: [b(2), b(3)] },
+      BasicBlock { statements: [statement(3, [2, 0])], successors: [b(1)] },
+      BasicBlock { statements: [statement(4, [2])] },
+    ],
+  }
+}
