@@ -1,0 +1,44 @@
+// Whether some path leads from the entry to `goal` without touching `avoided`.
+fn can_reach(predecessors: [List<Block>], goal: Int, avoided: Int?) -> Bool {
+  var reached = Set<Int>()
+  if avoided != 0 { reached.add(0) }
+
+  for _ in predecessors {
+    for block, sources in predecessors {
+      if avoided != block and sources.any(source => reached.has(source.index)) {
+        reached.add(block)
+      }
+    }
+  }
+
+  reached.has(goal)
+}
+
+fn block(index: Int) -> Block { Block { index: u32(index) } }
+
+type Node = Int where 0 <= it < 7
+
+test "a block dominates those that can't be reached without it" (jumps: List<(Node, Node)>) {
+  var predecessors = List.filled(7, List<Block>())
+  for (source, target) in jumps { predecessors[target].push(block(source)) }
+
+  dominance = Dominance.of(predecessors)
+  for later in 0..7 {
+    expect dominance.is_reachable(block(later)) == can_reach(predecessors, later, none)
+    for earlier in 0..7 {
+      expect dominance.dominates(block(earlier), block(later))
+        == not can_reach(predecessors, later, earlier)
+    }
+  }
+}
+
+test "a wrong tree isn't believed" {
+  diamond: List<List<Block>> = [[], [block(0)], [block(0)], [block(1), block(2)]]
+  right = Tree { positions: [0, 1, 2, 3], blocks: [0, 1, 2, 3], parents: [0, 0, 0, 0] }
+  expect confirm(right, diamond) is not none
+
+  // The join is put under one arm, or left out, or given an arm's position.
+  expect confirm(Tree { ..right, parents: [0, 0, 0, 2] }, diamond) is none
+  expect confirm(Tree { ..right, positions: [0, 1, 2, none] }, diamond) is none
+  expect confirm(Tree { ..right, positions: [0, 1, 2, 2] }, diamond) is none
+}
