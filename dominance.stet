@@ -20,6 +20,7 @@ type Tree { positions: List<Size?>, blocks: List<Size>, parents: List<Size> }
 // Takes the predecessors of each block.
 pub fn Dominance.of(predecessors: [List<Block>]) -> Dominance {
   require predecessors.size > 0
+  claim result.fits(predecessors)
 
   confirm(proposed_tree(predecessors), predecessors) else panic("the dominator tree is wrong")
 }
@@ -29,6 +30,8 @@ pub fn Dominance.is_reachable(self, block: Block) -> Bool { @positions[block.ind
 // Whether every path from the entry to `later` includes `earlier`. If `later` can't be reached,
 // there are no such paths, so it's true.
 pub fn Dominance.dominates(self, earlier: Block, later: Block) -> Bool {
+  claim result == (not @has_position(later.index) or @encloses(earlier.index, later.index))
+
   inner = @positions[later.index] else return true
   outer = @positions[earlier.index] else return false
   outer <= inner < @ends[outer]
@@ -56,13 +59,24 @@ fn proposed_tree(predecessors: [List<Block>]) -> Tree {
 // Returns none unless each jump from a reachable block comes from inside the subtree of its
 // target's parent. That leaves no way into any subtree but through its root.
 fn confirm(tree: Tree, predecessors: [List<Block>]) -> Dominance? {
+  claim if result is some(dominance) { dominance.fits(predecessors) }
+
   if tree.positions.size != predecessors.size or tree.positions[entry.index] != 0 { return none }
 
   ends = subtree_ends(tree.parents)
-  for target, sources in predecessors {
-    if tree.positions[target] is some(to) and tree.blocks[to] != target { return none }
+  dominance = Dominance { positions: tree.positions, ends }
+  for block, position in tree.positions {
+    if position is some(at) and tree.blocks.get(at) != block { return none }
+  }
 
-    for source in sources {
+  for target, sources in predecessors {
+    invariant every done in 0..target {
+      every source in predecessors[done] { dominance.allows_jump(source.index, done) }
+    }
+
+    for at, source in sources {
+      invariant every done in 0..at { dominance.allows_jump(sources[done].index, target) }
+
       origin = tree.positions[source.index] else continue
       to = try tree.positions[target]
       parent = tree.parents[to]
@@ -70,17 +84,98 @@ fn confirm(tree: Tree, predecessors: [List<Block>]) -> Dominance? {
     }
   }
 
-  Dominance { positions: tree.positions, ends }
+  dominance
 }
 
 // Returns where each position's subtree ends, by stepping over its children's subtrees.
 fn subtree_ends(parents: [Size]) -> List<Size> {
+  claim result.size == parents.size
+  claim every root in 0..parents.size { is_subtree(parents, result, root, result[root]) }
+
   var ends = List<Size>.filled(parents.size, 0)
   for root in reverse 0..parents.size {
+    invariant ends.size == parents.size
+    invariant every done in root..parents.size { is_subtree(parents, ends, done, ends[done]) }
+
     var end = root + 1
-    while end < parents.size and parents[end] == root { end = ends[end] }
+    while end < parents.size and parents[end] == root {
+      invariant is_subtree(parents, ends, root, end)
+
+      end = ends[end]
+    }
+
     ends[root] = end
   }
 
   ends
+}
+
+// Whether the positions root..end hold the parent and the whole subtree of each but the root.
+spec fn is_subtree(parents: [Size], ends: [Size], root: Int, end: Int) -> Bool {
+  0 <= root < end <= parents.size
+    and ends.size == parents.size
+    and every inner in root + 1..end { root <= parents[inner] and ends[inner] <= end }
+}
+
+// Whether this is right about the entry, and stays right across each jump.
+pub spec fn Dominance.fits(self, predecessors: [List<Block>]) -> Bool {
+  @positions.size == predecessors.size
+    and predecessors.size > 0
+    and @positions[0] == 0
+    and (every block, position in @positions {
+      if position == 0 { block == 0 }
+    })
+    and every target, sources in predecessors {
+      every source in sources { @allows_jump(source.index, target) }
+    }
+}
+
+// A jump from a reachable block has a reachable target, whose other dominators dominate its source.
+spec fn Dominance.allows_jump(self, source: Int, target: Int) -> Bool {
+  if @has_position(source) {
+    @has_position(target) and every other in 0..@positions.size {
+      if other != target and @encloses(other, target) { @encloses(other, source) }
+    }
+  }
+}
+
+pub spec fn Dominance.has_position(self, block: Int) -> Bool {
+  0 <= block < @positions.size and @positions[block] is not none
+}
+
+// Whether `inner` is in the subtree of `outer`.
+pub spec fn Dominance.encloses(self, outer: Int, inner: Int) -> Bool {
+  0 <= outer < @positions.size
+    and 0 <= inner < @positions.size
+    and @positions[outer] is some(root)
+    and @positions[inner] is some(position)
+    and root < @ends.size
+    and root <= position < @ends[root]
+}
+
+// Whether a run can start at the entry and go through these blocks in turn.
+pub spec fn is_path(predecessors: [List<Block>], path: [Block]) -> Bool {
+  path.size > 0 and path[0] == entry and every step in 1..path.size {
+    path[step].index < predecessors.size and predecessors[path[step].index].has(path[step - 1])
+  }
+}
+
+// The block at each step of a path is reachable, and its dominators have all been passed by then.
+pub proof fn passes_dominators(
+  dominance: Dominance,
+  predecessors: [List<Block>],
+  path: [Block],
+  step: Int,
+  earlier: Block,
+) {
+  require dominance.fits(predecessors), is_path(predecessors, path), 0 <= step < path.size
+  decreases step
+  claim dominance.has_position(path[step].index)
+  claim if dominance.encloses(earlier.index, path[step].index) {
+    any before in 0..=step { path[before] == earlier }
+  }
+
+  if step > 0 {
+    passes_dominators(dominance, predecessors, path, step - 1, earlier)
+  }
 }
