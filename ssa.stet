@@ -2,6 +2,10 @@
 
 pub module
 
+part verifier
+
+import ./dominance { Dominance }
+
 // Names a block of one function. Blocks are numbered from 0, in the order that they were added.
 pub data Block { index: u32 }
 
