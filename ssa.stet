@@ -2,9 +2,10 @@
 
 pub module
 
-part verifier
+part validity, verifier
+part proofs/verifier_lemmas
 
-import ./dominance { Dominance }
+import ./dominance { Dominance, passes_dominators }
 
 // Names a block of one function. Blocks are numbered from 0, in the order that they were added.
 pub data Block { index: u32 }

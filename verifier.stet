@@ -43,6 +43,8 @@ pub Violation is Shown {
 // Fails with the first violation that it finds. A merge uses each input at the end of the block
 // that it's for. A block that can't be reached may use any value that's defined somewhere.
 pub fn Function.verify(self) fails Violation {
+  claim if succeeds { @is_valid() }
+
   first = @blocks.first() else fail :no_entry
   if first.merges.first() is some(merge) { fail :merge_in_entry(merge.value) }
 
@@ -51,19 +53,47 @@ pub fn Function.verify(self) fails Violation {
 
   scopes = Scopes { definitions: @definitions(), dominance: Dominance.of(predecessors) }
   for index, block in @blocks {
+    invariant every done in 0..index { is_checked(@blocks[done], done, predecessors[done], scopes) }
+
     check_inputs_match(block.merges, predecessors[index])
     scopes.check_merges(block.merges)
     scopes.check_statements(Block { index: u32(index) }, block.statements)
   }
+
+  proof checks_suffice(self, predecessors, scopes)
 }
 
 // Lists the blocks that jump to each block, by that block's index. Each list is in ascending order,
 // and has no repeats.
 pub fn Function.predecessors(self) -> List<List<Block>> fails Violation {
+  claim fails == any block in @blocks {
+    any target in block.successors { target.index >= @blocks.size }
+  }
+
+  claim if succeeds { @has_predecessors(result) }
+
   var predecessors = List.filled(@blocks.size, List<Block>())
   for index, block in @blocks {
+    invariant predecessors.size == @blocks.size
+    invariant every target, sources in predecessors {
+      every other: Block {
+        sources.has(other) == (other.index < index and @has_jump(other, target))
+      }
+    }
+
     source = Block { index: u32(index) }
-    for target in block.successors {
+    spec before = predecessors
+    for at, target in block.successors {
+      invariant predecessors.size == @blocks.size
+      invariant every done in 0..at { block.successors[done].index < @blocks.size }
+      invariant every to, listed in predecessors {
+        every other: Block {
+          listed.has(other)
+            == (before[to].has(other)
+              or (other == source and any done in 0..at { block.successors[done].index == to }))
+        }
+      }
+
       edit sources = predecessors.get(target.index) else fail :jump_to_unknown_block(source)
       if sources.last() != source { sources.push(source) }
     }
@@ -74,13 +104,41 @@ pub fn Function.predecessors(self) -> List<List<Block>> fails Violation {
 
 // Says where each value is defined, by the value's index. An unused index has none.
 pub fn Function.definitions(self) -> List<Definition?> fails Violation {
+  claim if succeeds { @has_definitions(result) }
+
   var definitions = List<Definition?>.filled(@value_count, none)
-  for at, initial in @initial_values { define(edit definitions, initial.value, :initial(at)) }
+  for at, initial in @initial_values {
+    invariant @lists_only_definitions(definitions)
+    invariant every done in 0..at {
+      is_listed(definitions, @initial_values[done].value, :initial(done))
+    }
+
+    define(edit definitions, initial.value, :initial(at))
+  }
 
   for index, block in @blocks {
+    invariant @lists_only_definitions(definitions) and @lists_blocks(definitions, index)
+
     here = Block { index: u32(index) }
-    for at, merge in block.merges { define(edit definitions, merge.value, :merge(here, at)) }
+    for at, merge in block.merges {
+      invariant @lists_only_definitions(definitions) and @lists_blocks(definitions, index)
+      invariant every done in 0..at {
+        is_listed(definitions, block.merges[done].value, :merge(here, done))
+      }
+
+      define(edit definitions, merge.value, :merge(here, at))
+    }
+
     for at, statement in block.statements {
+      invariant @lists_only_definitions(definitions) and @lists_blocks(definitions, index)
+      invariant every done, merge in block.merges {
+        is_listed(definitions, merge.value, :merge(here, done))
+      }
+
+      invariant every done in 0..at {
+        is_listed(definitions, block.statements[done].value, :statement(here, done))
+      }
+
       define(edit definitions, statement.value, :statement(here, at))
     }
   }
@@ -95,6 +153,8 @@ fn define(edit definitions: [Definition?], value: Value, definition: Definition)
 }
 
 fn check_inputs_match<V: Owned>(merges: [Merge<V>], predecessors: [Block]) fails Violation {
+  claim if succeeds { inputs_match(merges, predecessors) }
+
   if merges.is_empty() { return }
 
   expected = Set.of(predecessors)
@@ -116,6 +176,8 @@ type Scopes { definitions: List<Definition?>, dominance: Dominance }
 const whole_block = Int.max_value()
 
 fn Scopes.check_merges<V: Owned>(self, merges: [Merge<V>]) fails Violation {
+  claim if succeeds { @allows_merges(merges) }
+
   for merge in merges {
     for source, operand in merge.inputs {
       @check_use(Use { user: merge.value, operand }, source, whole_block)
@@ -125,6 +187,8 @@ fn Scopes.check_merges<V: Owned>(self, merges: [Merge<V>]) fails Violation {
 
 fn Scopes.check_statements<I: Instruction>(self, block: Block, statements: [Statement<I>])
     fails Violation {
+  claim if succeeds { @allows_statements(block.index, statements) }
+
   for at, statement in statements {
     for operand in statement.instruction.operands() {
       @check_use(Use { user: statement.value, operand }, block, at)
@@ -134,6 +198,8 @@ fn Scopes.check_statements<I: Instruction>(self, block: Block, statements: [Stat
 
 // Checks a use that comes after the first `done` statements of a block.
 fn Scopes.check_use(self, use: Use, block: Block, done: Int) fails Violation {
+  claim if succeeds { @allows(use.operand, block.index, done) }
+
   if use.operand.index >= @definitions.size { fail :undefined(use) }
   definition = @definitions[use.operand.index] else fail :undefined(use)
   if not @dominance.is_reachable(block) { return }
