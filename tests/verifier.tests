@@ -104,3 +104,40 @@ test "a violation says what's wrong" {
   expect "{ssa.Violation.not_dominated(use(4, 3))}"
     == "v4 uses v3, which isn't defined first on every path"
 }
+
+const block_count = 5
+
+type Source = Int where 0 <= it < block_count
+type Target = Int where 1 <= it < block_count
+
+// Whether some path goes on from this one to `goal` without entering `avoided`.
+fn can_avoid(jumps: [(Source, Target)], path: [Int], goal: Int, avoided: Int) -> Bool {
+  here = path[path.size - 1]
+  if here == avoided { return false }
+  here == goal or jumps.any(((source, target)) => {
+    source == here and not path.has(target) and can_avoid(jumps, path + [target], goal, avoided)
+  })
+}
+
+// The proof shows that nothing invalid is accepted. This also shows that valid uses aren't refused.
+test "a use is accepted exactly when no path avoids its definition" (
+  jumps: List<(Source, Target)>,
+) {
+  // Each block defines the value that has its own number.
+  blocks = List.filled_by(block_count, index => BasicBlock<Text, Op> {
+    statements: [statement(index, [])],
+    successors: jumps.filter(jump => jump.0 == index).map(jump => b(jump.1)),
+  })
+
+  for home in 0..block_count {
+    for user in 0..block_count {
+      var function = Function { value_count: block_count + 1, initial_values: [], blocks }
+      function.blocks[user].statements.push(statement(block_count, [home]))
+      if can_avoid(Set.of(jumps).keys(), [0], user, home) {
+        expect function.verify() fails :not_dominated(use(block_count, home))
+      } else {
+        function.verify()
+      }
+    }
+  }
+}
