@@ -2,10 +2,12 @@
 
 pub module
 
-part validity, verifier
+part builder, validity, verifier
 part proofs/verifier_lemmas
 
 import ./dominance { Dominance, passes_dominators }
+import ./lookup { Lookup }
+import ./resolution { Origin, Reading, Resolution, Survivor, definition_of, resolve }
 
 // Names a block of one function. Blocks are numbered from 0, in the order that they were added.
 pub data Block { index: u32 }

@@ -1,5 +1,7 @@
 // An instruction type for the tests, and short ways to write a function by hand.
-import ssa { BasicBlock, Block, Function, InitialValue, Instruction, Merge, Statement, Value }
+import ssa {
+  BasicBlock, Block, Builder, Function, InitialValue, Instruction, Merge, Statement, Value,
+}
 
 pub data Op { arguments: List<Value> = [] }
 
@@ -43,4 +45,26 @@ pub fn counting_loop() -> Function<Text, Op> {
       BasicBlock { statements: [statement(4, [2])] },
     ],
   }
+}
+
+// Appends a new instruction, and writes its value to a variable.
+pub fn assign(edit builder: Builder<Text, Op>, block: Block, variable: Str) -> Value {
+  value = builder.append(block, Op {})
+  builder.write(block, variable, value)
+  value
+}
+
+// Returns a builder that has this many blocks, counting the entry.
+pub fn with_blocks(count: Int) -> Builder<Text, Op> {
+  var builder = Builder<Text, Op>.new()
+  for _ in 1..count { _ = builder.add_block() }
+  builder
+}
+
+pub fn connect(edit builder: Builder<Text, Op>, jumps: [(Int, Int)]) {
+  for (source, target) in jumps { builder.jump(b(source), b(target)) }
+}
+
+pub fn merge_count<V: Owned, I: Instruction>(function: Function<V, I>) -> Int {
+  function.blocks.sum(block => block.merges.size)
 }

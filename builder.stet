@@ -1,0 +1,155 @@
+// Takes a description of blocks, jumps, writes and reads, and turns it into a Function.
+
+part of ssa
+
+// Builds one function, with variables of type V and instructions of type I. Blocks can be described
+// in any order, and you can go back and forth among them. Use only the Blocks and Values that this
+// builder gave you, and `entry`.
+pub type Builder<V: Key + Copy + Owned, I: Instruction> {
+  blocks: List<BasicBlock<V, I>>,
+  // Indexed by value.
+  origins: List<Origin>,
+  // Each variable's number, which is also its position here.
+  variables: Map<V, Size>,
+  lookup: Lookup,
+}
+
+// A call that was refused, since it could make the answer to an earlier read wrong.
+pub type TooLate = jump_to_sealed(Block) | write_after_jump(Block)
+
+pub TooLate is Shown {
+  fn text(self) -> Text {
+    match self {
+      :jump_to_sealed(block) => "{block} is sealed, so nothing more can jump to it"
+      :write_after_jump(block) => "{block} already has a jump, so nothing more can be written in it"
+    }
+  }
+}
+
+// A finished function, and what became of the things that you described. Blocks and the values of
+// instructions keep their numbers.
+pub type Built<V: Owned, I: Instruction> {
+  pub function: Function<V, I>,
+  // These are left empty in the function, with no jumps to or from them.
+  pub readonly unreachable_blocks: List<Block>,
+  definitions: List<Value?>,
+}
+
+// Returns the definition that a read stands for, and an instruction's value unchanged. It's none if
+// the read or the instruction was in an unreachable block.
+pub fn Built.resolve(self, value: Value) -> Value? {
+  require value.index < @definitions.size
+
+  @definitions[value.index]
+}
+
+// Starts with just the block `entry`, which is sealed.
+pub fn Builder.new() -> Builder<V, I> {
+  var builder = Builder<V, I> { blocks: [], origins: [], variables: Map(), lookup: Lookup.new() }
+  builder.seal(builder.add_block())
+  builder
+}
+
+pub fn Builder.add_block(edit self) -> Block {
+  @blocks.push(BasicBlock {})
+  @lookup.add_block()
+}
+
+// Says that control can go from the end of `source` to `target`. A block's successors are kept in
+// the order of these calls, with any repeats. Make a block's writes before its first jump.
+pub fn Builder.jump(edit self, source: Block, target: Block) fails TooLate {
+  if @is_sealed(target) { fail :jump_to_sealed(target) }
+  @blocks[source.index].successors.push(target)
+  @lookup.add_jump(source, target)
+}
+
+// Declares that all the jumps to a block have been made. Sealing early saves some work, and doesn't
+// change the result. Sealing again does nothing.
+pub fn Builder.seal(edit self, block: Block) { @lookup.seal(block) }
+
+pub fn Builder.is_sealed(self, block: Block) -> Bool { @lookup.is_sealed(block) }
+
+// Adds an instruction at the end of a block, ahead of its jumps, and returns its value.
+pub fn Builder.append(edit self, block: Block, take instruction: I) -> Value {
+  value = @add_value(Origin { block })
+  @blocks[block.index].statements.push(Statement { value, instruction })
+  value
+}
+
+// Assigns a value to a variable, at the end of a block.
+pub fn Builder.write(edit self, block: Block, variable: V, value: Value) fails TooLate {
+  require value.index < @origins.size
+
+  if not @blocks[block.index].successors.is_empty() { fail :write_after_jump(block) }
+  @lookup.write(block, @number_of(variable), value)
+}
+
+// Returns a value for what a variable holds at the end of a block, as described so far. Use it as
+// an operand or in a write. Each read gets its own value, which `finish` replaces by a definition.
+pub fn Builder.read(edit self, block: Block, variable: V) -> Value {
+  number = @number_of(variable)
+  source = @lookup.read(block, number)
+  @add_value(Origin { block, reading: Reading { variable: number, source } })
+}
+
+// Seals the blocks that aren't sealed yet, and returns the function, which has been verified.
+pub fn Builder.finish(take self) -> Built<V, I> fails Violation {
+  claim if succeeds { result.function.is_valid() }
+
+  var lookup = take @lookup
+  for index in 0..@blocks.size { lookup.seal(Block { index: u32(index) }) }
+
+  dominance = Dominance.of(lookup.predecessors)
+  resolved = resolve(edit lookup, @origins, dominance)
+  built = assemble(take @blocks, @variables.keys(), resolved, dominance)
+  built.function.verify()
+  built
+}
+
+fn Builder.add_value(edit self, origin: Origin) -> Value {
+  @origins.push(origin)
+  Value { index: u32(@origins.size - 1) }
+}
+
+fn Builder.number_of(edit self, variable: V) -> Size {
+  @variables.get_or_insert_by(variable, () => @lookup.add_variable())
+}
+
+// Empties the unreachable blocks, points operands at their definitions, and puts the merges in.
+fn assemble<V: Copy + Owned, I: Instruction>(
+  take blocks: List<BasicBlock<V, I>>,
+  variables: [V],
+  take resolved: Resolution,
+  dominance: Dominance,
+) -> Built<V, I> {
+  Resolution { definitions, survivors } = take resolved
+  value_count = u32(definitions.size + survivors.size)
+  var function = Function { value_count, initial_values: [], blocks }
+  var unreachable_blocks = List<Block>()
+  for index, edit block in function.blocks {
+    here = Block { index: u32(index) }
+    if not dominance.is_reachable(here) {
+      unreachable_blocks.push(here)
+      block = BasicBlock {}
+    }
+
+    for edit statement in block.statements {
+      statement.instruction.rewrite_operands(operand => definition_of(definitions, operand.index))
+    }
+  }
+
+  for survivor in take survivors {
+    Survivor { value, block, variable, inputs } = take survivor
+    if block == entry {
+      function.initial_values.push(InitialValue { value, variable: variables[variable] })
+    } else {
+      function.blocks[block.index].merges.push(Merge {
+        value,
+        variable: variables[variable],
+        inputs,
+      })
+    }
+  }
+
+  Built { function, unreachable_blocks, definitions }
+}

@@ -1,0 +1,153 @@
+// Decides which definition each read stands for, and which merges are needed, once every block has
+// been sealed.
+//
+// It makes a graph of how values flow. A root leads to each instruction and initial value, and each
+// read or merge is led to by its inputs. If some other node dominates a read or a merge there, then
+// only that node's value can ever arrive, so it can stand in. That one rule removes reads, merges
+// that became trivial late, and groups of merges that only pass one value among themselves.
+
+import graph { Graph }
+import ./dominance { Dominance }
+import ./lookup { Lookup, MergeId, Source }
+import ./ssa { Block, Value }
+
+// Where the builder handed out a value, and what was read if it isn't an instruction's.
+pub data Origin { block: Block, reading: Reading? = none }
+
+pub data Reading { variable: Size, source: Source }
+
+// A merge that's needed. In the entry block it's a variable's initial value, and has no inputs.
+pub data Survivor { value: Value, block: Block, variable: Size, inputs: Map<Block, Value> }
+
+pub data Resolution {
+  // The definition for each value that the builder handed out, or none if it can't be reached.
+  definitions: List<Value?>,
+  // Their values are numbered after the builder's.
+  survivors: List<Survivor>,
+}
+
+// The nodes are the builder's values, then `merges`, and then the root.
+type Nodes {
+  first_merge: Size,
+  // The reachable merges that haven't been removed. They're sorted by block and variable, so that
+  // the result doesn't depend on when the blocks were sealed.
+  merges: List<MergeId>,
+  // The node that stands for each merge, whether or not it has been removed.
+  by_merge: SideTable<MergeId, u32?>,
+}
+
+pub fn resolve(edit lookup: Lookup, origins: [Origin], dominance: Dominance) -> Resolution {
+  nodes = Nodes.number(edit lookup, origins.size, dominance)
+  flow = nodes.flow(lookup, origins, dominance)
+  tree = flow.dominators(nodes.root()).tree
+
+  // Each child of the root is a definition, which stands for its whole subtree.
+  var definitions = List<Value?>.filled(nodes.root(), none), needed = List<Size>()
+  for node in tree.successors(nodes.root()).sorted() {
+    if node >= nodes.first_merge { needed.push(node) }
+    index = if node < nodes.first_merge { node } else { u32(nodes.first_merge + needed.size - 1) }
+    fill_subtree(edit definitions, tree, node, Value { index })
+  }
+
+  survivors = needed.map(node => nodes.survivor(node, lookup, dominance, definitions))
+  definitions.truncate(origins.size)
+  Resolution { definitions, survivors }
+}
+
+fn fill_subtree(edit definitions: [Value?], tree: Graph, top: u32, value: Value) {
+  var stack: List<u32> = [top]
+  while stack.pop() is some(node) {
+    definitions[node] = value
+    stack.extend(tree.successors(node))
+  }
+}
+
+fn Nodes.number(edit lookup: Lookup, first_merge: Size, dominance: Dominance) -> Nodes {
+  var merges = List<MergeId>()
+  for id: MergeId, merge in lookup.merges {
+    if merge.replacement is none and dominance.is_reachable(merge.block) { merges.push(id) }
+  }
+
+  merges.sort_by(id => (lookup.merges[id].block.index, lookup.merges[id].variable))
+
+  var by_merge = SideTable<MergeId, u32?>.filled(lookup.merges, none)
+  for rank, id in merges { by_merge[id] = u32(first_merge + rank) }
+  for index in 0..lookup.merges.size {
+    by_merge[MergeId(index)] = match lookup.follow(:merge(MergeId(index))) {
+      :written(value) => value.index
+      :merge(kept) => by_merge[kept]
+    }
+  }
+
+  Nodes { first_merge, merges, by_merge }
+}
+
+fn Nodes.root(self) -> Size { @first_merge + @merges.size }
+
+fn Nodes.node_of(self, source: Source) -> u32 {
+  match source {
+    :written(value) => value.index
+    :merge(id) => @by_merge[id] else panic("a reachable block only uses reachable merges")
+  }
+}
+
+// Unreachable blocks add no edges, so they can't keep a merge alive.
+fn Nodes.flow(self, lookup: Lookup, origins: [Origin], dominance: Dominance) -> Graph {
+  var inputs = Graph.new()
+  for origin in origins {
+    if dominance.is_reachable(origin.block) {
+      inputs.add(if origin.reading is some(reading) { @node_of(reading.source) } else { @root() })
+    }
+
+    inputs.end_node()
+  }
+
+  for id in @merges {
+    if lookup.merges[id].inputs.is_empty() { inputs.add(@root()) }
+    @each_input(id, lookup, dominance, (_, input) => inputs.add(input))
+    inputs.end_node()
+  }
+
+  inputs.end_node()
+  inputs.reversed()
+}
+
+// Calls `visit` with each reachable predecessor of a merge's block, and the node that it passes in.
+fn Nodes.each_input(
+  self,
+  id: MergeId,
+  lookup: Lookup,
+  dominance: Dominance,
+  visit: fn(Block, u32),
+) {
+  merge = lookup.merges[id]
+  for at, source in lookup.predecessors[merge.block.index] {
+    if dominance.is_reachable(source) { visit(source, @node_of(merge.inputs[at])) }
+  }
+}
+
+fn Nodes.survivor(
+  self,
+  node: Size,
+  lookup: Lookup,
+  dominance: Dominance,
+  definitions: [Value?],
+) -> Survivor {
+  id = @merges[node - @first_merge]
+  var inputs = Map<Block, Value>()
+  @each_input(id, lookup, dominance, (source, input) => {
+    inputs[source] = definition_of(definitions, input)
+  })
+
+  merge = lookup.merges[id]
+  Survivor {
+    value: definition_of(definitions, node),
+    block: merge.block,
+    variable: merge.variable,
+    inputs,
+  }
+}
+
+pub fn definition_of(definitions: [Value?], index: Size) -> Value {
+  definitions[index] else panic("a reachable block only uses reachable values")
+}

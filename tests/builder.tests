@@ -1,0 +1,98 @@
+import ssa { BasicBlock, entry }
+import ./helpers { Op, assign, b, connect, merge_count, with_blocks }
+
+test "a read gives the latest write before it" {
+  var builder = with_blocks(1)
+  first = assign(edit builder, entry, "x")
+  early = builder.read(entry, "x")
+  second = assign(edit builder, entry, "x")
+  late = builder.read(entry, "x")
+  built = builder.finish()
+  expect built.resolve(early) == first and built.resolve(late) == second
+  expect built.resolve(first) == first
+}
+
+test "a loop merges the variable that it changes, and no other" {
+  var builder = with_blocks(4)
+  _ = assign(edit builder, entry, "i")
+  _ = assign(edit builder, entry, "step")
+  connect(edit builder, [(0, 1), (1, 2), (1, 3)])
+  arguments = [builder.read(b(2), "i"), builder.read(b(2), "step")]
+  builder.write(b(2), "i", builder.append(b(2), Op { arguments }))
+  builder.jump(b(2), b(1))
+  _ = builder.append(b(3), Op { arguments: [builder.read(b(3), "i")] })
+
+  expect builder.finish().function.listing() == """
+    b0:
+      v0 = op()
+      v1 = op()
+      -> b1
+    b1:
+      v7 = merge i [b0: v0, b2: v4]
+      -> b2, b3
+    b2:
+      v4 = op(v7, v1)
+      -> b1
+    b3:
+      v6 = op(v7)
+
+    """
+}
+
+test "two ways into one loop leave no group of merges" {
+  var builder = with_blocks(3)
+  value = assign(edit builder, entry, "x")
+  connect(edit builder, [(0, 1), (0, 2), (1, 2), (2, 1)])
+  x = builder.read(b(2), "x")
+  built = builder.finish()
+  expect built.resolve(x) == value and merge_count(built.function) == 0
+}
+
+test "a loop that swaps two variables needs merges only if they differ" {
+  are_equal = each(true, false)
+  var builder = with_blocks(2)
+  value = assign(edit builder, entry, "x")
+  if are_equal { builder.write(entry, "y", value) } else { _ = assign(edit builder, entry, "y") }
+  (x, y) = (builder.read(b(1), "x"), builder.read(b(1), "y"))
+  builder.write(b(1), "x", y)
+  builder.write(b(1), "y", x)
+  connect(edit builder, [(0, 1), (1, 1)])
+  expect merge_count(builder.finish().function) == if are_equal { 0 } else { 2 }
+}
+
+test "an unreachable block is emptied, and causes no merge" {
+  var builder = with_blocks(3)
+  live = assign(edit builder, entry, "x")
+  dead = assign(edit builder, b(1), "x")
+  connect(edit builder, [(0, 2), (1, 2), (1, 1)])
+  (dead_read, x) = (builder.read(b(1), "x"), builder.read(b(2), "x"))
+  built = builder.finish()
+  expect built.resolve(x) == live and merge_count(built.function) == 0
+  expect built.resolve(dead) is none and built.resolve(dead_read) is none
+  expect built.unreachable_blocks == [b(1)] and built.function.blocks[1] == BasicBlock {}
+}
+
+test "successors keep their order and their repeats" {
+  var builder = with_blocks(3)
+  connect(edit builder, [(0, 2), (0, 1), (0, 2)])
+  expect builder.finish().function.blocks[0].successors == [b(2), b(1), b(2)]
+}
+
+test "a jump to a sealed block is refused, and the entry is always sealed" {
+  var builder = with_blocks(3)
+  builder.seal(b(1))
+  builder.seal(b(1))
+  expect builder.jump(b(2), b(1)) fails :jump_to_sealed(b(1))
+  expect builder.jump(b(2), entry) fails :jump_to_sealed(entry)
+  expect not builder.is_sealed(b(2))
+}
+
+test "a write after a jump is refused, but an instruction isn't" {
+  var builder = with_blocks(2)
+  first = assign(edit builder, entry, "x")
+  builder.jump(entry, b(1))
+  second = builder.append(entry, Op { arguments: [builder.read(entry, "x")] })
+  expect builder.write(entry, "x", second) fails :write_after_jump(entry)
+  x = builder.read(b(1), "x")
+  expect builder.finish().resolve(x) == first
+}
