@@ -12,6 +12,8 @@ pub type Builder<V: Key + Copy + Owned, I: Instruction> {
   // Each variable's number, which is also its position here.
   variables: Map<V, Size>,
   lookup: Lookup,
+  // The uses of values from other blocks. They can't be judged until all the jumps are known.
+  distant_uses: List<(Value, Block)>,
 }
 
 // A call that was refused, since it could make the answer to an earlier read wrong.
@@ -23,6 +25,16 @@ pub TooLate is Shown {
       :jump_to_sealed(block) => "{block} is sealed, so nothing more can jump to it"
       :write_after_jump(block) => "{block} already has a jump, so nothing more can be written in it"
     }
+  }
+}
+
+// A value was an operand, or was written to a variable, in a block that can be reached without
+// passing the block that the value came from. Pass it through a variable instead.
+pub data OutOfScope { value: Value, block: Block }
+
+pub OutOfScope is Shown {
+  fn text(self) -> Text {
+    "{@value} is used in {@block}, but not every path there makes it"
   }
 }
 
@@ -45,7 +57,14 @@ pub fn Built.resolve(self, value: Value) -> Value? {
 
 // Starts with just the block `entry`, which is sealed.
 pub fn Builder.new() -> Builder<V, I> {
-  var builder = Builder<V, I> { blocks: [], origins: [], variables: Map(), lookup: Lookup.new() }
+  var builder = Builder<V, I> {
+    blocks: [],
+    origins: [],
+    variables: Map(),
+    lookup: Lookup.new(),
+    distant_uses: [],
+  }
+
   builder.seal(builder.add_block())
   builder
 }
@@ -71,6 +90,7 @@ pub fn Builder.is_sealed(self, block: Block) -> Bool { @lookup.is_sealed(block) 
 
 // Adds an instruction at the end of a block, ahead of its jumps, and returns its value.
 pub fn Builder.append(edit self, block: Block, take instruction: I) -> Value {
+  for operand in instruction.operands() { @note_use(operand, block) }
   value = @add_value(Origin { block })
   @blocks[block.index].statements.push(Statement { value, instruction })
   value
@@ -78,9 +98,8 @@ pub fn Builder.append(edit self, block: Block, take instruction: I) -> Value {
 
 // Assigns a value to a variable, at the end of a block.
 pub fn Builder.write(edit self, block: Block, variable: V, value: Value) fails TooLate {
-  require value.index < @origins.size
-
   if not @blocks[block.index].successors.is_empty() { fail :write_after_jump(block) }
+  @note_use(value, block)
   @lookup.write(block, @number_of(variable), value)
 }
 
@@ -92,14 +111,21 @@ pub fn Builder.read(edit self, block: Block, variable: V) -> Value {
   @add_value(Origin { block, reading: Reading { variable: number, source } })
 }
 
-// Seals the blocks that aren't sealed yet, and returns the function, which has been verified.
-pub fn Builder.finish(take self) -> Built<V, I> fails Violation {
+// Seals the blocks that aren't sealed yet, and returns the function, which has been verified. A
+// Violation means that your `operands` and `rewrite_operands` disagree.
+pub fn Builder.finish(take self) -> Built<V, I> fails OutOfScope | Violation {
   claim if succeeds { result.function.is_valid() }
 
   var lookup = take @lookup
   for index in 0..@blocks.size { lookup.seal(Block { index: u32(index) }) }
 
   dominance = Dominance.of(lookup.predecessors)
+  for (value, block) in @distant_uses {
+    if not dominance.dominates(@origins[value.index].block, block) {
+      fail OutOfScope { value, block }
+    }
+  }
+
   resolved = resolve(edit lookup, @origins, dominance)
   built = assemble(take @blocks, @variables.keys(), resolved, dominance)
   built.function.verify()
@@ -109,6 +135,12 @@ pub fn Builder.finish(take self) -> Built<V, I> fails Violation {
 fn Builder.add_value(edit self, origin: Origin) -> Value {
   @origins.push(origin)
   Value { index: u32(@origins.size - 1) }
+}
+
+fn Builder.note_use(edit self, value: Value, block: Block) {
+  require value.index < @origins.size
+
+  if @origins[value.index].block != block { @distant_uses.push((value, block)) }
 }
 
 fn Builder.number_of(edit self, variable: V) -> Size {

@@ -36,6 +36,7 @@ type Nodes {
   by_merge: SideTable<MergeId, u32?>,
 }
 
+// No reachable block may use a value from a block that doesn't dominate it.
 pub fn resolve(edit lookup: Lookup, origins: [Origin], dominance: Dominance) -> Resolution {
   nodes = Nodes.number(edit lookup, origins.size, dominance)
   flow = nodes.flow(lookup, origins, dominance)

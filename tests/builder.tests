@@ -1,4 +1,4 @@
-import ssa { BasicBlock, entry }
+import ssa { BasicBlock, Builder, Instruction, OutOfScope, Value, entry }
 import ./helpers { Op, assign, b, connect, merge_count, with_blocks }
 
 test "a read gives the latest write before it" {
@@ -95,4 +95,52 @@ test "a write after a jump is refused, but an instruction isn't" {
   expect builder.write(entry, "x", second) fails :write_after_jump(entry)
   x = builder.read(b(1), "x")
   expect builder.finish().resolve(x) == first
+}
+
+test "a value from one arm of a branch can't be used after the join" {
+  var builder = with_blocks(3)
+  _ = assign(edit builder, entry, "x")
+  value = if each(true, false) { builder.append(b(1), Op {}) } else { builder.read(b(1), "x") }
+  if each(true, false) {
+    builder.write(b(2), "y", value)
+  } else {
+    _ = builder.append(b(2), Op { arguments: [value] })
+  }
+
+  connect(edit builder, [(0, 1), (0, 2), (1, 2)])
+  expect builder.finish() fails OutOfScope { value, block: b(2) }
+}
+
+test "a value from an unreachable block can't be used in a reachable one" {
+  var builder = with_blocks(2)
+  value = builder.append(b(1), Op {})
+  builder.write(entry, "x", value)
+  _ = builder.read(entry, "x")
+  expect builder.finish() fails OutOfScope { value, block: entry }
+}
+
+test "a read can't be its own definition" {
+  var builder = with_blocks(2)
+  value = builder.read(b(1), "x")
+  builder.write(entry, "x", value)
+  builder.jump(entry, b(1))
+  expect builder.finish() fails OutOfScope { value, block: entry }
+}
+
+data Forgetful { operand: Value? }
+
+Forgetful is Instruction {
+  fn operands(self) -> List<Value> {
+    if @operand is some(value) { [value] } else { [] }
+  }
+
+  fn rewrite_operands(edit self, _replacement: pure fn(Value) -> Value) {}
+}
+
+test "an operand that the user's function doesn't rewrite is caught" {
+  var builder = Builder<Int, Forgetful>.new()
+  builder.write(entry, 7, builder.append(entry, Forgetful { operand: none }))
+  operand = builder.read(entry, 7)
+  user = builder.append(entry, Forgetful { operand })
+  expect builder.finish() fails ssa.Violation.undefined(ssa.Use { user, operand })
 }
