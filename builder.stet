@@ -38,10 +38,25 @@ pub OutOfScope is Shown {
   }
 }
 
+// A call of `read`, and the value that it returned.
+pub data Read<V: Owned> { value: Value, block: Block, variable: V }
+
+// The reads that some path reaches without writing their variable, in the order that they were
+// made.
+pub data Uninitialised<V: Owned> { reads: List<Read<V>> }
+
+pub Uninitialised<V: Owned + Shown> is Shown {
+  fn text(self) -> Text {
+    @reads.map(each => "{each.variable} may be uninitialised in {each.block}").join("; ")
+  }
+}
+
 // A finished function, and what became of the things that you described. Blocks and the values of
 // instructions keep their numbers.
 pub type Built<V: Owned, I: Instruction> {
   pub function: Function<V, I>,
+  // It's empty unless you called `finish_allowing_uninitialised`.
+  pub readonly uninitialised_reads: List<Read<V>>,
   // These are left empty in the function, with no jumps to or from them.
   pub readonly unreachable_blocks: List<Block>,
   definitions: List<Value?>,
@@ -113,7 +128,23 @@ pub fn Builder.read(edit self, block: Block, variable: V) -> Value {
 
 // Seals the blocks that aren't sealed yet, and returns the function, which has been verified. A
 // Violation means that your `operands` and `rewrite_operands` disagree.
-pub fn Builder.finish(take self) -> Built<V, I> fails OutOfScope | Violation {
+pub fn Builder.finish(take self) -> Built<V, I> fails Uninitialised<V> | OutOfScope | Violation {
+  claim if succeeds {
+    result.function.is_valid() and result.uninitialised_reads.is_empty()
+  }
+
+  built = @finish_allowing_uninitialised()
+  if not built.uninitialised_reads.is_empty() {
+    fail Uninitialised { reads: built.uninitialised_reads }
+  }
+
+  built
+}
+
+// Like `finish`, for when a variable can have a value on entry, as a register does. Along a path
+// that doesn't write it, a read gives the variable's InitialValue.
+pub fn Builder.finish_allowing_uninitialised(take self) -> Built<V, I>
+    fails OutOfScope | Violation {
   claim if succeeds { result.function.is_valid() }
 
   var lookup = take @lookup
@@ -154,7 +185,7 @@ fn assemble<V: Copy + Owned, I: Instruction>(
   take resolved: Resolution,
   dominance: Dominance,
 ) -> Built<V, I> {
-  Resolution { definitions, survivors } = take resolved
+  Resolution { definitions, survivors, uninitialised_reads } = take resolved
   value_count = u32(definitions.size + survivors.size)
   var function = Function { value_count, initial_values: [], blocks }
   var unreachable_blocks = List<Block>()
@@ -183,5 +214,11 @@ fn assemble<V: Copy + Owned, I: Instruction>(
     }
   }
 
-  Built { function, unreachable_blocks, definitions }
+  reads = uninitialised_reads.map(each => Read {
+    value: each.value,
+    block: each.block,
+    variable: variables[each.variable],
+  })
+
+  Built { function, uninitialised_reads: reads, unreachable_blocks, definitions }
 }

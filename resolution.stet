@@ -9,7 +9,7 @@
 import graph { Graph }
 import ./dominance { Dominance }
 import ./lookup { Lookup, MergeId, Source }
-import ./ssa { Block, Value }
+import ./ssa { Block, Read, Value }
 
 // Where the builder handed out a value, and what was read if it isn't an instruction's.
 pub data Origin { block: Block, reading: Reading? = none }
@@ -24,6 +24,7 @@ pub data Resolution {
   definitions: List<Value?>,
   // Their values are numbered after the builder's.
   survivors: List<Survivor>,
+  uninitialised_reads: List<Read<Size>>,
 }
 
 // The nodes are the builder's values, then `merges`, and then the root.
@@ -52,7 +53,11 @@ pub fn resolve(edit lookup: Lookup, origins: [Origin], dominance: Dominance) -> 
 
   survivors = needed.map(node => nodes.survivor(node, lookup, dominance, definitions))
   definitions.truncate(origins.size)
-  Resolution { definitions, survivors }
+  Resolution {
+    definitions,
+    survivors,
+    uninitialised_reads: nodes.uninitialised_reads(flow, origins),
+  }
 }
 
 fn fill_subtree(edit definitions: [Value?], tree: Graph, top: u32, value: Value) {
@@ -111,6 +116,24 @@ fn Nodes.flow(self, lookup: Lookup, origins: [Origin], dominance: Dominance) -> 
 
   inputs.end_node()
   inputs.reversed()
+}
+
+// Finds the reads that an initial value reaches through merges alone. To go on from a read it would
+// have to be written to a variable, which would then be initialised.
+fn Nodes.uninitialised_reads(self, flow: Graph, origins: [Origin]) -> List<Read<Size>> {
+  is_reached = flow.reached_along([@root()], (source, _) => source >= @first_merge)
+  var reads = List<Read<Size>>()
+  for index, origin in origins {
+    if is_reached[index] and origin.reading is some(reading) {
+      reads.push(Read {
+        value: Value { index: u32(index) },
+        block: origin.block,
+        variable: reading.variable,
+      })
+    }
+  }
+
+  reads
 }
 
 // Calls `visit` with each reachable predecessor of a merge's block, and the node that it passes in.
