@@ -1,0 +1,192 @@
+// Checks the rules in NOTES.md against plain models, which share no code with the package.
+import random { Rng }
+import ssa { Function, Value }
+import ./helpers { Op, b }
+import ./programs { Outcome, Piece, Program, Sealing, Step, random_program }
+
+// A program and its SSA form, run side by side. Each computation gives a number that's never been
+// seen, so a value from an earlier pass of a loop can't be taken for a later one.
+data Machine { variables: List<Int>, values: Map<Value, Int>, next: Int = 0, previous: Int = 0 }
+
+fn Machine.new(program: Program, function: Function<Int, Op>) -> Machine {
+  variables = List.filled_by(program.variable_count, variable => -1 - variable)
+  values = Map.of(function.initial_values, each => (each.value, variables[each.variable]))
+  Machine { variables, values }
+}
+
+// Runs one block in both forms, and expects each read and each operand to agree.
+fn Machine.run(edit self, program: Program, outcome: Outcome, index: Int) {
+  block = outcome.built.function.blocks[index]
+  expect block.successors == program.blocks[index].successors.map(b)
+
+  merged = block.merges.map(merge => (merge.value, @values[merge.inputs[b(@previous)]]))
+  for (value, number) in merged { @values[value] = number }
+
+  var done = 0
+  for at, step in program.blocks[index].steps {
+    receipt = outcome.receipts[index][at]
+    held = step.reads.map(variable => @variables[variable])
+    expect receipt.reads.map(value => outcome.built.resolve(value).map(it => @values[it]))
+      == held.map(number => some(number))
+
+    if receipt.computed is some(value) {
+      statement = block.statements[done]
+      expect statement.value == value
+      expect statement.instruction.arguments.map(operand => @values[operand]) == held
+      @next += 1
+      @values[value] = @next
+      done += 1
+    }
+
+    if step.writes is some(variable) {
+      @variables[variable] = if step.computes { @next } else { held[0] }
+    }
+  }
+
+  expect done == block.statements.size
+  @previous = index
+}
+
+fn run_every_path(take machine: Machine, program: Program, outcome: Outcome, at: Int, length: Int) {
+  machine.run(program, outcome, at)
+  if length == 1 { return }
+  for next in program.blocks[at].successors {
+    run_every_path(machine, program, outcome, next, length - 1)
+  }
+}
+
+fn run_random_path(program: Program, outcome: Outcome, edit rng: Rng) {
+  var machine = Machine(program, outcome.built.function), at = 0
+  for _ in 0..60 {
+    machine.run(program, outcome, at)
+    at = rng.choice(program.blocks[at].successors) else return
+  }
+}
+
+// Returns the blocks that a path can come to, if it only goes on from those that pass the test.
+fn entered(program: Program, can_leave: fn(Piece) -> Bool) -> List<Int> {
+  var found: List<Int> = [0], done = 0
+  while found.get(done) is some(index) {
+    block = program.blocks[index]
+    if can_leave(block) {
+      for next in block.successors { found.push_unique(next) }
+    }
+
+    done += 1
+  }
+
+  found
+}
+
+fn writes(steps: [Step], variable: Int) -> Bool { steps.any(step => step.writes == variable) }
+
+fn expect_exact_reports(program: Program, outcome: Outcome) {
+  reachable = entered(program, _ => true)
+  var expected = List<ssa.Read<Int>>(), unreachable = List<ssa.Block>()
+  for index, block in program.blocks {
+    if not reachable.has(index) { unreachable.push(b(index)) }
+
+    for at, step in block.steps {
+      for position, variable in step.reads {
+        value = outcome.receipts[index][at].reads[position]
+        expect (outcome.built.resolve(value) is not none) == reachable.has(index)
+        if not writes(block.steps[..at], variable)
+            and entered(program, each => not writes(each.steps, variable)).has(index) {
+          expected.push(ssa.Read { value, block: b(index), variable })
+        }
+      }
+    }
+  }
+
+  expect outcome.built.uninitialised_reads == expected.sorted_by(each => each.value.index)
+  expect outcome.built.unreachable_blocks == unreachable
+}
+
+// Each merge can receive at least two other values, and no group takes in only one from outside.
+fn expect_no_needless_merge(function: Function<Int, Op>) {
+  merges = function.blocks.flat_map(block => block.merges)
+  for merge in merges {
+    expect Set.of(merge.inputs.values().filter(input => input != merge.value)).size >= 2
+  }
+
+  for outside in Set.of(merges.flat_map(merge => merge.inputs.values())) {
+    var group = Set.of(merges.map(merge => merge.value).filter(value => value != outside))
+    while merges.first_where(
+      merge => group.has(merge.value)
+        and merge.inputs.any((_, input) => { input != outside and not group.has(input) })
+    ) is some(leaky) {
+      _ = group.swap_remove(leaky.value)
+    }
+
+    expect group.is_empty()
+  }
+}
+
+test "every flow among four blocks is right, wherever the variable is written" {
+  set_time_limit(120s)
+  var rng = random.new(0)
+  for jumps in 0..1 << 12 {
+    for writers in 0..1 << 4 {
+      blocks = List.filled_by(4, index => {
+        var block = Piece { steps: [Step { reads: [0] }] }
+        if (writers >> index) % 2 == 1 { block.steps.push(Step { computes: true, writes: 0 }) }
+        for target in 1..4 {
+          if (jumps >> (index * 3 + target - 1)) % 2 == 1 { block.successors.push(target) }
+        }
+
+        block
+      })
+
+      program = Program { variable_count: 1, blocks }
+      outcome = program.build(program.turns(), :early, edit rng)
+      run_every_path(Machine(program, outcome.built.function), program, outcome, 0, 5)
+      expect_exact_reports(program, outcome)
+      expect_no_needless_merge(outcome.built.function)
+    }
+  }
+}
+
+// Returns a program, and an order to describe it in that may go back and forth among its blocks.
+fn draw(edit rng: Rng) -> (Program, List<Int>) {
+  program = random_program(edit rng, if rng.chance(0.8) { 8 } else { 30 })
+  var turns = program.turns()
+  if rng.chance(0.7) { rng.shuffle(edit turns) }
+  (program, turns)
+}
+
+test "random programs keep the rules, in any order of description" (seed: u64, sealing: Sealing) {
+  var rng = random.new(seed)
+  for _ in 0..10 {
+    (program, turns) = draw(edit rng)
+    outcome = program.build(turns, sealing, edit rng)
+    for _ in 0..10 { run_random_path(program, outcome, edit rng) }
+    expect_exact_reports(program, outcome)
+    expect_no_needless_merge(outcome.built.function)
+  }
+}
+
+test "the result is the same whenever the blocks are sealed" (seed: u64) {
+  var rng = random.new(seed)
+  for _ in 0..10 {
+    (program, turns) = draw(edit rng)
+    late = program.build(turns, :late, edit rng)
+    for sealing in [Sealing.early, Sealing.at_random] {
+      expect program.build(turns, sealing, edit rng).summary() == late.summary()
+    }
+  }
+}
+
+test "jumps from unreachable blocks change nothing" (seed: u64, sealing: Sealing) {
+  var rng = random.new(seed)
+  for _ in 0..10 {
+    program = random_program(edit rng, 10)
+    reachable = entered(program, _ => true)
+    var cut = copy program
+    for index, edit block in cut.blocks {
+      if not reachable.has(index) { block.successors.clear() }
+    }
+
+    expect program.build(program.turns(), sealing, edit rng).summary()
+      == cut.build(cut.turns(), sealing, edit rng).summary()
+  }
+}
