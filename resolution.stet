@@ -121,6 +121,7 @@ fn Nodes.flow(self, lookup: Lookup, origins: [Origin], dominance: Dominance) -> 
 // Finds the reads that an initial value reaches through merges alone. To go on from a read it would
 // have to be written to a variable, which would then be initialised.
 fn Nodes.uninitialised_reads(self, flow: Graph, origins: [Origin]) -> List<Read<Size>> {
+  // allow(slow-guard): the list that it checks has one item
   is_reached = flow.reached_along([@root()], (source, _) => source >= @first_merge)
   var reads = List<Read<Size>>()
   for index, origin in origins {
