@@ -15,6 +15,13 @@ pub type Builder<V: Key + Copy + Owned, I: Instruction> {
   // The uses of values from other blocks. They can't be judged until all the jumps are known.
   distant_uses: List<(Value, Block)>,
 }
+  // No call undoes a seal or a jump, so what's refused once is refused from then on.
+  claim every pub method {
+    every block: Block {
+      (if (old self).has_seal(block) { @has_seal(block) })
+        and (if (old self).has_jump_from(block) { @has_jump_from(block) })
+    }
+  }
 
 // A call that was refused, since it could make the answer to an earlier read wrong.
 pub type TooLate = jump_to_sealed(Block) | write_after_jump(Block)
@@ -72,6 +79,8 @@ pub fn Built.resolve(self, value: Value) -> Value? {
 
 // Starts with just the block `entry`, which is sealed.
 pub fn Builder.new() -> Builder<V, I> {
+  claim result.has_seal(entry) and not result.has_jump_from(entry)
+
   var builder = Builder<V, I> {
     blocks: [],
     origins: [],
@@ -85,6 +94,8 @@ pub fn Builder.new() -> Builder<V, I> {
 }
 
 pub fn Builder.add_block(edit self) -> Block {
+  claim not @has_seal(result)
+
   @blocks.push(BasicBlock {})
   @lookup.add_block()
 }
@@ -92,6 +103,9 @@ pub fn Builder.add_block(edit self) -> Block {
 // Says that control can go from the end of `source` to `target`. A block's successors are kept in
 // the order of these calls, with any repeats. Make a block's writes before its first jump.
 pub fn Builder.jump(edit self, source: Block, target: Block) fails TooLate {
+  claim fails == (old self).has_seal(target)
+  claim if fails { identical(self, old self) } else { @has_jump_from(source) }
+
   if @is_sealed(target) { fail :jump_to_sealed(target) }
   @blocks[source.index].successors.push(target)
   @lookup.add_jump(source, target)
@@ -99,9 +113,17 @@ pub fn Builder.jump(edit self, source: Block, target: Block) fails TooLate {
 
 // Declares that all the jumps to a block have been made. Sealing early saves some work, and doesn't
 // change the result. Sealing again does nothing.
-pub fn Builder.seal(edit self, block: Block) { @lookup.seal(block) }
+pub fn Builder.seal(edit self, block: Block) {
+  claim @has_seal(block)
 
-pub fn Builder.is_sealed(self, block: Block) -> Bool { @lookup.is_sealed(block) }
+  @lookup.seal(block)
+}
+
+pub fn Builder.is_sealed(self, block: Block) -> Bool {
+  claim result == @has_seal(block)
+
+  @lookup.is_sealed(block)
+}
 
 // Adds an instruction at the end of a block, ahead of its jumps, and returns its value.
 pub fn Builder.append(edit self, block: Block, take instruction: I) -> Value {
@@ -113,6 +135,9 @@ pub fn Builder.append(edit self, block: Block, take instruction: I) -> Value {
 
 // Assigns a value to a variable, at the end of a block.
 pub fn Builder.write(edit self, block: Block, variable: V, value: Value) fails TooLate {
+  claim fails == (old self).has_jump_from(block)
+  claim if fails { identical(self, old self) }
+
   if not @blocks[block.index].successors.is_empty() { fail :write_after_jump(block) }
   @note_use(value, block)
   @lookup.write(block, @number_of(variable), value)
@@ -161,6 +186,12 @@ pub fn Builder.finish_allowing_uninitialised(take self) -> Built<V, I>
   built = assemble(take @blocks, @variables.keys(), resolved, dominance)
   built.function.verify()
   built
+}
+
+pub spec fn Builder.has_seal(self, block: Block) -> Bool { @lookup.has_seal(block) }
+
+pub spec fn Builder.has_jump_from(self, block: Block) -> Bool {
+  block.index < @blocks.size and @blocks[block.index].successors.size > 0
 }
 
 fn Builder.add_value(edit self, origin: Origin) -> Value {

@@ -48,6 +48,10 @@ pub fn Lookup.add_variable(edit self) -> Size {
 
 pub fn Lookup.is_sealed(self, block: Block) -> Bool { @waiting[block.index] is none }
 
+pub spec fn Lookup.has_seal(self, block: Block) -> Bool {
+  block.index < @waiting.size and @waiting[block.index] is none
+}
+
 // From now on a lookup may pass through `source`, so nothing more may be written there.
 pub fn Lookup.add_jump(edit self, source: Block, target: Block) {
   require not @is_sealed(target)
@@ -56,11 +60,21 @@ pub fn Lookup.add_jump(edit self, source: Block, target: Block) {
 }
 
 pub fn Lookup.seal(edit self, block: Block) {
+  claim every other: Block {
+    @has_seal(other) == (other == block or (old self).has_seal(other))
+  }
+
   waiting = @waiting[block.index].take() else return
   edit sources = @predecessors[block.index]
   sources.sort()
   sources.dedup()
-  for merge in waiting { @complete(merge) }
+  for merge in waiting {
+    invariant every other: Block {
+      @has_seal(other) == (other == block or (old self).has_seal(other))
+    }
+
+    @complete(merge)
+  }
 }
 
 pub fn Lookup.write(edit self, block: Block, variable: Size, value: Value) {
@@ -129,9 +143,13 @@ fn Lookup.add_merge(edit self, block: Block, variable: Size) -> (Source, MergeId
 
 // Gives a merge in a sealed block its inputs, along with each merge that those need, depth first.
 fn Lookup.complete(edit self, first: MergeId) {
+  claim every block: Block { @has_seal(block) == (old self).has_seal(block) }
+
   variable = @merges[first].variable
   var stack: List<MergeId> = [first]
   while stack.last() is some(id) {
+    invariant every other: Block { @has_seal(other) == (old self).has_seal(other) }
+
     block = @merges[id].block
     if @predecessors[block.index].get(@merges[id].inputs.size) is some(predecessor) {
       (input, unfilled) = @search(predecessor, variable)

@@ -1,7 +1,7 @@
 // A generic function is proved for the types that the package gives it, so this file gives it some.
 // It has no "pub module" line, so the package's users can't import it.
 
-import ./ssa { Function, Instruction, Value }
+import ./ssa { Block, Builder, Built, Function, Instruction, Value }
 
 // An instruction with any operands at all, which is all that the package can see of one.
 pub data AnyInstruction { arguments: List<Value> }
@@ -18,4 +18,31 @@ pub fn verify(function: Function<Int, AnyInstruction>) {
   claim if succeeds { function.is_valid() }
 
   function.verify()
+}
+
+pub type Call =
+  | add_block
+  | jump(Block, Block)
+  | seal(Block)
+  | append(Block, AnyInstruction)
+  | write(Block, Int, Value)
+  | read(Block, Int)
+
+// However a function is described, it's valid if it's finished.
+pub fn build(calls: [Call]) -> Built<Int, AnyInstruction> {
+  claim if succeeds { result.function.is_valid() }
+
+  var builder = Builder<Int, AnyInstruction>.new()
+  for call in calls {
+    match call {
+      :add_block => _ = builder.add_block()
+      :jump(source, target) => builder.jump(source, target)
+      :seal(block) => builder.seal(block)
+      :append(block, instruction) => _ = builder.append(block, instruction)
+      :write(block, variable, value) => builder.write(block, variable, value)
+      :read(block, variable) => _ = builder.read(block, variable)
+    }
+  }
+
+  builder.finish()
 }
