@@ -15,6 +15,18 @@
 3. Sealing early or late makes no difference to the result.
 4. No merge of just one value survives.
 5. Code that can't run has no effect on code that can: it causes no merge and no report.
-6. The verifier accepts a function exactly when each value is defined once, every path to a use
-   passes its definition, and each merge has one input for each predecessor.
+6. The verifier accepts a function only if each value is defined once, every path to a use passes
+   its definition, and each merge has one input for each predecessor. It accepts what the builder
+   makes.
 7. A call that would make an earlier answer wrong is refused, and changes nothing.
+
+## Other rules
+- Sealing a block again does nothing.
+- A block can still take instructions and reads after its first jump. They come before its jumps.
+- A block's successors keep their order and any repeats. A merge has one input for each distinct
+  predecessor.
+- Every read that can run gets its merges, even if nothing uses it. Unused instructions stay.
+- The numbers of reads are left unused in the result. Merges and initial values are numbered after
+  all the values that the builder returned.
+- A merge names the variable that it was made for. Variables that were copied from it may share it.
+- To the verifier, a block that can't be reached may use any value that's defined somewhere.
