@@ -70,13 +70,7 @@ fn confirm(tree: Tree, predecessors: [List<Block>]) -> Dominance? {
   }
 
   for target, sources in predecessors {
-    invariant every done in 0..target {
-      every source in predecessors[done] { dominance.allows_jump(source.index, done) }
-    }
-
-    for at, source in sources {
-      invariant every done in 0..at { dominance.allows_jump(sources[done].index, target) }
-
+    for source in sources {
       origin = tree.positions[source.index] else continue
       to = try tree.positions[target]
       parent = tree.parents[to]
@@ -94,15 +88,11 @@ fn subtree_ends(parents: [Size]) -> List<Size> {
 
   var ends = List<Size>.filled(parents.size, 0)
   for root in reverse 0..parents.size {
-    invariant ends.size == parents.size
+    // Children come after their parent, so their ends are known by the time it needs them.
     invariant every done in root..parents.size { is_subtree(parents, ends, done, ends[done]) }
 
     var end = root + 1
-    while end < parents.size and parents[end] == root {
-      invariant is_subtree(parents, ends, root, end)
-
-      end = ends[end]
-    }
+    while end < parents.size and parents[end] == root { end = ends[end] }
 
     ends[root] = end
   }

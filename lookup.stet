@@ -68,13 +68,7 @@ pub fn Lookup.seal(edit self, block: Block) {
   edit sources = @predecessors[block.index]
   sources.sort()
   sources.dedup()
-  for merge in waiting {
-    invariant every other: Block {
-      @has_seal(other) == (other == block or (old self).has_seal(other))
-    }
-
-    @complete(merge)
-  }
+  for merge in waiting { @complete(merge) }
 }
 
 pub fn Lookup.write(edit self, block: Block, variable: Size, value: Value) {
@@ -148,8 +142,6 @@ fn Lookup.complete(edit self, first: MergeId) {
   variable = @merges[first].variable
   var stack: List<MergeId> = [first]
   while stack.last() is some(id) {
-    invariant every other: Block { @has_seal(other) == (old self).has_seal(other) }
-
     block = @merges[id].block
     if @predecessors[block.index].get(@merges[id].inputs.size) is some(predecessor) {
       (input, unfilled) = @search(predecessor, variable)

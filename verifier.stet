@@ -53,8 +53,6 @@ pub fn Function.verify(self) fails Violation {
 
   scopes = Scopes { definitions: @definitions(), dominance: Dominance.of(predecessors) }
   for index, block in @blocks {
-    invariant every done in 0..index { is_checked(@blocks[done], done, predecessors[done], scopes) }
-
     check_inputs_match(block.merges, predecessors[index])
     scopes.check_merges(block.merges)
     scopes.check_statements(Block { index: u32(index) }, block.statements)
@@ -74,7 +72,6 @@ pub fn Function.predecessors(self) -> List<List<Block>> fails Violation {
 
   var predecessors = List.filled(@blocks.size, List<Block>())
   for index, block in @blocks {
-    invariant predecessors.size == @blocks.size
     invariant every target, sources in predecessors {
       every other: Block {
         sources.has(other) == (other.index < index and @has_jump(other, target))
@@ -84,8 +81,6 @@ pub fn Function.predecessors(self) -> List<List<Block>> fails Violation {
     source = Block { index: u32(index) }
     spec before = predecessors
     for at, target in block.successors {
-      invariant predecessors.size == @blocks.size
-      invariant every done in 0..at { block.successors[done].index < @blocks.size }
       invariant every to, listed in predecessors {
         every other: Block {
           listed.has(other)
@@ -107,21 +102,14 @@ pub fn Function.definitions(self) -> List<Definition?> fails Violation {
   claim if succeeds { @has_definitions(result) }
 
   var definitions = List<Definition?>.filled(@value_count, none)
-  for at, initial in @initial_values {
-    invariant @lists_only_definitions(definitions)
-    invariant every done in 0..at {
-      is_listed(definitions, @initial_values[done].value, :initial(done))
-    }
-
-    define(edit definitions, initial.value, :initial(at))
-  }
+  for at, initial in @initial_values { define(edit definitions, initial.value, :initial(at)) }
 
   for index, block in @blocks {
+    // All that's listed is right, and nothing is missing from the blocks that are done.
     invariant @lists_only_definitions(definitions) and @lists_blocks(definitions, index)
 
     here = Block { index: u32(index) }
     for at, merge in block.merges {
-      invariant @lists_only_definitions(definitions) and @lists_blocks(definitions, index)
       invariant every done in 0..at {
         is_listed(definitions, block.merges[done].value, :merge(here, done))
       }

@@ -89,8 +89,6 @@ proof fn checks_suffice<V: Owned, I: Instruction>(
 
   claim function.is_valid()
 
-  prove function.defines_each_value_once()
-  prove function.merges_match_predecessors()
   prove every path: List<Block> {
     if function.is_path(path) { function.has_operands_ready(path) }
   } by {
@@ -134,12 +132,5 @@ proof fn allowed_is_defined<V: Owned, I: Instruction>(
       :merge(home, _) | :statement(home, _) =>
         passes_dominators(scopes.dominance, predecessors, path, path.size - 1, home)
     }
-
-    prove function.value_at(definition) == operand
-    prove has_run(
-      path,
-      min(done, function.blocks[path[path.size - 1].index].statements.size),
-      definition,
-    )
   }
 }
