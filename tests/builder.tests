@@ -97,6 +97,15 @@ test "a write after a jump is refused, but an instruction isn't" {
   expect builder.finish().resolve(x) == first
 }
 
+test "a value can be used directly in a block that its own block dominates" {
+  (home, user) = each((1, 2), (2, 1))
+  var builder = with_blocks(3)
+  value = builder.append(b(home), Op {})
+  _ = builder.append(b(user), Op { arguments: [value] })
+  connect(edit builder, [(0, home), (home, user)])
+  expect builder.finish().function.blocks[user].statements[0].instruction.arguments == [value]
+}
+
 test "a value from one arm of a branch can't be used after the join" {
   var builder = with_blocks(3)
   _ = assign(edit builder, entry, "x")

@@ -1,12 +1,18 @@
 // Checks the rules in NOTES.md against plain models, which share no code with the package.
 import random { Rng }
-import ssa { Function, Value }
+import ssa { Function, OutOfScope, Value }
 import ./helpers { Op, b }
-import ./programs { Outcome, Piece, Program, Sealing, Step, random_program }
+import ./programs { Outcome, Piece, Place, Program, Sealing, Step, random_program }
 
 // A program and its SSA form, run side by side. Each computation gives a number that's never been
 // seen, so a value from an earlier pass of a loop can't be taken for a later one.
-data Machine { variables: List<Int>, values: Map<Value, Int>, next: Int = 0, previous: Int = 0 }
+data Machine {
+  variables: List<Int>,
+  results: Map<Place, Int> = Map(),
+  values: Map<Value, Int>,
+  next: Int = 0,
+  previous: Int = 0,
+}
 
 fn Machine.new(program: Program, function: Function<Int, Op>) -> Machine {
   variables = List.filled_by(program.variable_count, variable => -1 - variable)
@@ -29,17 +35,19 @@ fn Machine.run(edit self, program: Program, outcome: Outcome, index: Int) {
     expect receipt.reads.map(value => outcome.built.resolve(value).map(it => @values[it]))
       == held.map(number => some(number))
 
+    inputs = held + step.uses_directly.map(place => @results[place])
     if receipt.computed is some(value) {
       statement = block.statements[done]
       expect statement.value == value
-      expect statement.instruction.arguments.map(operand => @values[operand]) == held
+      expect statement.instruction.arguments.map(operand => @values[operand]) == inputs
       @next += 1
       @values[value] = @next
       done += 1
     }
 
+    @results[Place { block: index, step: at }] = if step.computes { @next } else { held[0] }
     if step.writes is some(variable) {
-      @variables[variable] = if step.computes { @next } else { held[0] }
+      @variables[variable] = if step.computes { @next } else { inputs[inputs.size - 1] }
     }
   }
 
@@ -64,18 +72,24 @@ fn run_random_path(program: Program, outcome: Outcome, edit rng: Rng) {
 }
 
 // Returns the blocks that a path can come to, if it only goes on from those that pass the test.
-fn entered(program: Program, can_leave: fn(Piece) -> Bool) -> List<Int> {
+fn entered(program: Program, can_leave: fn(Int) -> Bool) -> List<Int> {
   var found: List<Int> = [0], done = 0
   while found.get(done) is some(index) {
-    block = program.blocks[index]
-    if can_leave(block) {
-      for next in block.successors { found.push_unique(next) }
+    if can_leave(index) {
+      for next in program.blocks[index].successors { found.push_unique(next) }
     }
 
     done += 1
   }
 
   found
+}
+
+// For each block, lists the other blocks that a path can come to without passing it.
+fn out_of_scope(program: Program) -> List<List<Int>> {
+  List.filled_by(program.blocks.size, home => {
+    entered(program, index => index != home).filter(index => index != home)
+  })
 }
 
 fn writes(steps: [Step], variable: Int) -> Bool { steps.any(step => step.writes == variable) }
@@ -91,7 +105,8 @@ fn expect_exact_reports(program: Program, outcome: Outcome) {
         value = outcome.receipts[index][at].reads[position]
         expect (outcome.built.resolve(value) is not none) == reachable.has(index)
         if not writes(block.steps[..at], variable)
-            and entered(program, each => not writes(each.steps, variable)).has(index) {
+            and entered(program, each => not writes(program.blocks[each].steps, variable))
+              .has(index) {
           expected.push(ssa.Read { value, block: b(index), variable })
         }
       }
@@ -122,22 +137,27 @@ fn expect_no_needless_merge(function: Function<Int, Op>) {
   }
 }
 
+// Each of the 12 bits of `jumps` stands for one jump among four blocks.
+fn four_blocks(jumps: Int, steps_of: fn(Int) -> List<Step>) -> Program {
+  blocks = List.filled_by(4, index => Piece {
+    steps: steps_of(index),
+    successors: [1, 2, 3].filter(target => (jumps >> (index * 3 + target - 1)) % 2 == 1),
+  })
+
+  Program { variable_count: 1, blocks }
+}
+
 test "every flow among four blocks is right, wherever the variable is written" {
   set_time_limit(120s)
   var rng = random.new(0)
   for jumps in 0..1 << 12 {
     for writers in 0..1 << 4 {
-      blocks = List.filled_by(4, index => {
-        var block = Piece { steps: [Step { reads: [0] }] }
-        if (writers >> index) % 2 == 1 { block.steps.push(Step { computes: true, writes: 0 }) }
-        for target in 1..4 {
-          if (jumps >> (index * 3 + target - 1)) % 2 == 1 { block.successors.push(target) }
-        }
-
-        block
+      program = four_blocks(jumps, index => {
+        var steps: List<Step> = [Step { reads: [0] }]
+        if (writers >> index) % 2 == 1 { steps.push(Step { computes: true, writes: 0 }) }
+        steps
       })
 
-      program = Program { variable_count: 1, blocks }
       outcome = program.build(program.turns(), :early, edit rng)
       run_every_path(Machine(program, outcome.built.function), program, outcome, 0, 5)
       expect_exact_reports(program, outcome)
@@ -146,11 +166,43 @@ test "every flow among four blocks is right, wherever the variable is written" {
   }
 }
 
+test "in every flow among four blocks, a value is in scope just where no path avoids it" {
+  set_time_limit(120s)
+  var rng = random.new(0)
+  for jumps in 0..1 << 12 {
+    plain = four_blocks(jumps, _ => [Step { computes: true }])
+    for home, strangers in out_of_scope(plain) {
+      for user in 0..4 {
+        var program = copy plain
+        program.blocks[user].steps.push(Step {
+          uses_directly: [Place { block: home, step: 0 }],
+          computes: true,
+        })
+
+        // Each block makes its value first.
+        described = program.describe([0, 1, 2, 3] + program.turns(after: 1), :early, edit rng)
+        if strangers.has(user) {
+          value = described.receipts[home][0].value()
+          expect described.builder.finish() fails OutOfScope { value, block: b(user) }
+        } else {
+          expect described.builder.finish() succeeds
+        }
+      }
+    }
+  }
+}
+
 // Returns a program, and an order to describe it in that may go back and forth among its blocks.
+// Each value that it uses directly is in scope.
 fn draw(edit rng: Rng) -> (Program, List<Int>) {
-  program = random_program(edit rng, if rng.chance(0.8) { 8 } else { 30 })
+  var program = random_program(edit rng, if rng.chance(0.8) { 8 } else { 30 })
   var turns = program.turns()
   if rng.chance(0.7) { rng.shuffle(edit turns) }
+  if rng.chance(0.7) {
+    strangers = out_of_scope(program)
+    program.add_direct_uses(turns, edit rng, (home, user) => not strangers[home].has(user))
+  }
+
   (program, turns)
 }
 
@@ -162,6 +214,33 @@ test "random programs keep the rules, in any order of description" (seed: u64, s
     for _ in 0..10 { run_random_path(program, outcome, edit rng) }
     expect_exact_reports(program, outcome)
     expect_no_needless_merge(outcome.built.function)
+  }
+}
+
+test "the first use that's out of scope is refused, wherever it is" (seed: u64, sealing: Sealing) {
+  var rng = random.new(seed)
+  for _ in 0..10 {
+    (correct, turns) = draw(edit rng)
+    strangers = out_of_scope(correct)
+    places = correct.places(turns)
+    var program = copy correct, first: (Place, Int)? = none
+
+    // Going backward leaves `first` as the earliest mistake.
+    for done, user in reverse places {
+      edit step = program.blocks[user.block].steps[user.step]
+      if (not step.computes and step.writes is none) or not rng.chance(0.2) { continue }
+      choices = places[..done].filter(place => strangers[place.block].has(user.block))
+      wrong = rng.choice(choices) else continue
+      size = step.uses_directly.size
+      step.uses_directly.insert(if step.computes { rng.below(size + 1) } else { size }, wrong)
+      first = (wrong, user.block)
+    }
+
+    (place, user) = first else continue
+    described = program.describe(turns, sealing, edit rng)
+    (value, block) = (described.receipts[place.block][place.step].value(), b(user))
+    expect described.builder.finish() fails OutOfScope { value, block }
+    expect described.builder.finish_allowing_uninitialised() fails OutOfScope { value, block }
   }
 }
 
@@ -179,7 +258,13 @@ test "the result is the same whenever the blocks are sealed" (seed: u64) {
 test "jumps from unreachable blocks change nothing" (seed: u64, sealing: Sealing) {
   var rng = random.new(seed)
   for _ in 0..10 {
-    program = random_program(edit rng, 10)
+    var program = random_program(edit rng, 10)
+    strangers = out_of_scope(program)
+    program.add_direct_uses(
+      program.turns(),
+      edit rng,
+      (home, user) => not strangers[home].has(user),
+    )
     reachable = entered(program, _ => true)
     var cut = copy program
     for index, edit block in cut.blocks {

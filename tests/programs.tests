@@ -3,9 +3,17 @@ import random { Rng }
 import ssa { Builder, Built, Value }
 import ./helpers { Op, b }
 
-// A step reads its variables in order. Then it may compute a new value from them, and may write
-// that, or else the first one that it read.
-pub data Step { reads: List<Int> = [], computes: Bool = false, writes: Int? = none }
+// A step's inputs are the variables that it reads, and then the results of other steps that it uses
+// directly. It may compute a new value from them, and may write that, or else its last input.
+pub data Step {
+  reads: List<Int> = [],
+  uses_directly: List<Place> = [],
+  computes: Bool = false,
+  writes: Int? = none,
+}
+
+// Names a step. Its result is what it computed, or else what it read first.
+pub data Place { block: Int, step: Int }
 
 pub data Piece { steps: List<Step> = [], successors: List<Int> = [] }
 
@@ -15,6 +23,8 @@ pub type Sealing = early | late | at_random
 
 // What the builder returned for a step.
 pub data Receipt { reads: List<Value>, computed: Value? }
+
+pub fn Receipt.value(self) -> Value { @computed else @reads[0] }
 
 // `receipts` is indexed by block, and then by step.
 pub data Outcome { built: Built<Int, Op>, receipts: List<List<Receipt>> }
@@ -51,17 +61,56 @@ fn random_step(edit rng: Rng, variable_count: Int) -> Step {
 }
 
 // Lists each block once for each of its steps and jumps. Shuffle it to interleave the blocks.
-pub fn Program.turns(self) -> List<Int> {
+// `after` leaves out that many of each block's turns.
+pub fn Program.turns(self, after: Int = 0) -> List<Int> {
   var turns = List<Int>()
   for index, block in @blocks {
-    turns.grow_by(block.steps.size + block.successors.size, index)
+    turns.grow_by(block.steps.size + block.successors.size - after, index)
   }
 
   turns
 }
 
-// On each turn, a block describes its next step, or its next jump if it has no steps left.
+// Lists the steps in the order that these turns describe them.
+pub fn Program.places(self, turns: [Int]) -> List<Place> {
+  var places = List<Place>(), done = List.filled(@blocks.size, 0)
+  for block in turns {
+    if done[block] < @blocks[block].steps.size { places.push(Place { block, step: done[block] }) }
+    done[block] += 1
+  }
+
+  places
+}
+
+// Has some steps use the results of steps that are described before them. `may_use` is given the
+// block that has a result, and the block that wants it.
+pub fn Program.add_direct_uses(
+  edit self,
+  turns: [Int],
+  edit rng: Rng,
+  may_use: fn(Int, Int) -> Bool,
+) {
+  places = @places(turns)
+  for done, place in places {
+    choices = places[..done].filter(earlier => may_use(earlier.block, place.block))
+    edit step = @blocks[place.block].steps[place.step]
+    room = if step.computes { 3 } else if step.writes is not none { 1 } else { 0 }
+    for _ in 0..room {
+      if rng.chance(0.3) and rng.choice(choices) is some(chosen) { step.uses_directly.push(chosen) }
+    }
+  }
+}
+
+// A builder that has been told a whole program. `receipts` is indexed by block, and then by step.
+pub data Described { builder: Builder<Int, Op>, receipts: List<List<Receipt>> }
+
 pub fn Program.build(self, turns: [Int], sealing: Sealing, edit rng: Rng) -> Outcome {
+  Described { builder, receipts } = @describe(turns, sealing, edit rng)
+  Outcome { built: builder.finish_allowing_uninitialised(), receipts }
+}
+
+// On each turn, a block describes its next step, or its next jump if it has no steps left.
+pub fn Program.describe(self, turns: [Int], sealing: Sealing, edit rng: Rng) -> Described {
   var builder = Builder<Int, Op>.new()
   for _ in 1..@blocks.size { _ = builder.add_block() }
 
@@ -78,7 +127,8 @@ pub fn Program.build(self, turns: [Int], sealing: Sealing, edit rng: Rng) -> Out
 
     block = @blocks[turn]
     if block.steps.get(done[turn]) is some(step) {
-      receipts[turn].push(describe(edit builder, turn, step))
+      direct = step.uses_directly.map(place => receipts[place.block][place.step].value())
+      receipts[turn].push(describe_step(edit builder, turn, step, direct))
     } else {
       target = block.successors[done[turn] - block.steps.size]
       builder.jump(b(turn), b(target))
@@ -88,13 +138,22 @@ pub fn Program.build(self, turns: [Int], sealing: Sealing, edit rng: Rng) -> Out
     done[turn] += 1
   }
 
-  Outcome { built: builder.finish_allowing_uninitialised(), receipts }
+  Described { builder, receipts }
 }
 
-fn describe(edit builder: Builder<Int, Op>, block: Int, step: Step) -> Receipt {
+fn describe_step(
+  edit builder: Builder<Int, Op>,
+  block: Int,
+  step: Step,
+  direct: [Value],
+) -> Receipt {
   reads = step.reads.map(variable => builder.read(b(block), variable))
-  computed = if step.computes { builder.append(b(block), Op { arguments: reads }) } else { none }
-  if step.writes is some(variable) { builder.write(b(block), variable, computed else reads[0]) }
+  inputs = reads + direct
+  computed = if step.computes { builder.append(b(block), Op { arguments: inputs }) } else { none }
+  if step.writes is some(variable) {
+    builder.write(b(block), variable, computed else inputs[inputs.size - 1])
+  }
+
   Receipt { reads, computed }
 }
 
