@@ -255,6 +255,15 @@ test "the result is the same whenever the blocks are sealed" (seed: u64) {
   }
 }
 
+test "calls that come too late are refused, and change nothing" (seed: u64, sealing: Sealing) {
+  var rng = random.new(seed)
+  for _ in 0..5 {
+    (program, turns) = draw(edit rng)
+    expect program.build(turns, sealing, edit rng, mistakes: 0.3).summary()
+      == program.build(turns, sealing, edit rng).summary()
+  }
+}
+
 test "jumps from unreachable blocks change nothing" (seed: u64, sealing: Sealing) {
   var rng = random.new(seed)
   for _ in 0..10 {

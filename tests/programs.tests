@@ -1,6 +1,6 @@
 // Small programs with ordinary variables, and ways to describe one to a Builder.
 import random { Rng }
-import ssa { Builder, Built, Value }
+import ssa { Builder, Built, Uninitialised, Value }
 import ./helpers { Op, b }
 
 // A step's inputs are the variables that it reads, and then the results of other steps that it uses
@@ -15,7 +15,21 @@ pub data Step {
 // Names a step. Its result is what it computed, or else what it read first.
 pub data Place { block: Int, step: Int }
 
-pub data Piece { steps: List<Step> = [], successors: List<Int> = [] }
+// The last `late_steps` steps, which write nothing, are described after the block's first jump.
+pub data Piece { steps: List<Step> = [], successors: List<Int> = [], late_steps: Int = 0 }
+
+// Has the position of a step, or the target of a jump.
+type Move = step(Int) | jump(Int)
+
+// Lists a block's steps and jumps in the order that they're described.
+fn Piece.moves(self) -> List<Move> {
+  var moves = List.filled_by(@steps.size, at => Move.step(at))
+  for at, target in @successors {
+    moves.insert(if at == 0 { @steps.size - @late_steps } else { moves.size }, :jump(target))
+  }
+
+  moves
+}
 
 pub data Program { variable_count: Int, blocks: List<Piece> }
 
@@ -44,6 +58,11 @@ pub fn random_program(edit rng: Rng, max_blocks: Int) -> Program {
     if rng.chance(0.6) {
       blocks[0].steps.push(Step { computes: true, writes: variable })
     }
+  }
+
+  for edit block in blocks {
+    last_write = block.steps.find_last_where(step => step.writes is not none) else -1
+    block.late_steps = rng.below(block.steps.size - last_write)
   }
 
   Program { variable_count, blocks }
@@ -75,7 +94,7 @@ pub fn Program.turns(self, after: Int = 0) -> List<Int> {
 pub fn Program.places(self, turns: [Int]) -> List<Place> {
   var places = List<Place>(), done = List.filled(@blocks.size, 0)
   for block in turns {
-    if done[block] < @blocks[block].steps.size { places.push(Place { block, step: done[block] }) }
+    if @blocks[block].moves()[done[block]] is :step(step) { places.push(Place { block, step }) }
     done[block] += 1
   }
 
@@ -104,13 +123,37 @@ pub fn Program.add_direct_uses(
 // A builder that has been told a whole program. `receipts` is indexed by block, and then by step.
 pub data Described { builder: Builder<Int, Op>, receipts: List<List<Receipt>> }
 
-pub fn Program.build(self, turns: [Int], sealing: Sealing, edit rng: Rng) -> Outcome {
-  Described { builder, receipts } = @describe(turns, sealing, edit rng)
-  Outcome { built: builder.finish_allowing_uninitialised(), receipts }
+// Ends with plain `finish` too, and expects it to differ only by refusing uninitialised reads.
+pub fn Program.build(
+  self,
+  turns: [Int],
+  sealing: Sealing,
+  edit rng: Rng,
+  mistakes: F64 = 0.0,
+) -> Outcome {
+  Described { builder, receipts } = @describe(turns, sealing, edit rng, mistakes)
+  outcome = Outcome { built: builder.finish_allowing_uninitialised(), receipts }
+  reads = outcome.built.uninitialised_reads
+  if reads.is_empty() {
+    strict = Outcome { built: builder.finish(), receipts }
+    expect strict.summary() == outcome.summary()
+    expect strict.built.function.initial_values.is_empty()
+  } else {
+    expect builder.finish() fails Uninitialised { reads }
+  }
+
+  outcome
 }
 
-// On each turn, a block describes its next step, or its next jump if it has no steps left.
-pub fn Program.describe(self, turns: [Int], sealing: Sealing, edit rng: Rng) -> Described {
+// On each turn, a block makes its next move. `mistakes` is the chance of trying some calls that
+// have to be refused after it.
+pub fn Program.describe(
+  self,
+  turns: [Int],
+  sealing: Sealing,
+  edit rng: Rng,
+  mistakes: F64 = 0.0,
+) -> Described {
   var builder = Builder<Int, Op>.new()
   for _ in 1..@blocks.size { _ = builder.add_block() }
 
@@ -119,20 +162,35 @@ pub fn Program.describe(self, turns: [Int], sealing: Sealing, edit rng: Rng) -> 
     @blocks.sum(block => block.successors.count(target => target == index))
   })
 
+  moves = @blocks.map(block => block.moves())
+  var sealed = Set.of([0]), jumped = Set<Int>()
   for turn in turns {
     for index, count in awaited {
       is_due = sealing is :early or (sealing is :at_random and rng.chance(0.1))
-      if count == 0 and is_due { builder.seal(b(index)) }
+      if count == 0 and is_due {
+        builder.seal(b(index))
+        sealed.add(index)
+      }
     }
 
-    block = @blocks[turn]
-    if block.steps.get(done[turn]) is some(step) {
-      direct = step.uses_directly.map(place => receipts[place.block][place.step].value())
-      receipts[turn].push(describe_step(edit builder, turn, step, direct))
-    } else {
-      target = block.successors[done[turn] - block.steps.size]
-      builder.jump(b(turn), b(target))
-      awaited[target] -= 1
+    match moves[turn][done[turn]] {
+      :step(at) => {
+        step = @blocks[turn].steps[at]
+        direct = step.uses_directly.map(place => receipts[place.block][place.step].value())
+        receipts[turn].push(describe_step(edit builder, turn, step, direct))
+      }
+      :jump(target) => {
+        builder.jump(b(turn), b(target))
+        jumped.add(turn)
+        awaited[target] -= 1
+      }
+    }
+
+    if rng.chance(mistakes) {
+      for index in 0..@blocks.size { expect builder.is_sealed(b(index)) == sealed.has(index) }
+      try_late_jump(edit builder, rng.below(@blocks.size), sealed.keys(), edit rng)
+      values = receipts.flat_map(block => block.map(receipt => receipt.value()))
+      try_late_write(edit builder, jumped.keys(), values, edit rng)
     }
 
     done[turn] += 1
@@ -155,6 +213,18 @@ fn describe_step(
   }
 
   Receipt { reads, computed }
+}
+
+fn try_late_jump(edit builder: Builder<Int, Op>, source: Int, sealed: [Int], edit rng: Rng) {
+  target = b(rng.choice(sealed) else return)
+  expect builder.jump(b(source), target) fails :jump_to_sealed(target)
+}
+
+// The variable may be a new one, and the value may be out of scope.
+fn try_late_write(edit builder: Builder<Int, Op>, jumped: [Int], values: [Value], edit rng: Rng) {
+  block = b(rng.choice(jumped) else return)
+  value = rng.choice(values) else return
+  expect builder.write(block, rng.below(5), value) fails :write_after_jump(block)
 }
 
 // All that a user can see of the result, to compare two of them.
