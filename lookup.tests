@@ -57,3 +57,21 @@ test "a search ends in a loop that nothing enters" {
   source = lookup.read(block(each(1, 2)), x)
   expect lookup.follow(source) == :merge(MergeId(0))
 }
+
+test "a search leaves its answer in each block on the way, so that none is walked twice" {
+  var lookup = described(4, [0], [(0, 1), (1, 2), (2, 3)])
+  lookup.seal_all()
+  _ = lookup.read(block(3), x)
+  expect lookup.latest[x].get(block(each(1..4))) == written(0)
+}
+
+test "following a chain of removed merges points each of them at its end" {
+  var lookup = described(4, [0], [(0, 1), (1, 2), (2, 3)])
+  source = lookup.read(block(3), x)
+  for index in reverse 0..4 { lookup.seal(block(index)) }
+  expect lookup.merges.map(merge => merge.replacement)
+    == [:merge(MergeId(1)), :merge(MergeId(2)), written(0)]
+
+  expect lookup.follow(source) == written(0)
+  expect lookup.merges.all(merge => merge.replacement == written(0))
+}

@@ -1,6 +1,11 @@
 // Builds functions of several awkward shapes at a large size, and prints how long each one takes.
-// Deep recursion or quadratic work would show here. An argument sets the size.
+// It fails on deep recursion or quadratic work. An argument sets the size.
 import ssa { Block, Builder, Instruction, Value, entry }
+import tasks
+
+// Each shape takes about 4us or less for each unit of its size. At the usual size, quadratic work
+// takes far longer than this limit, which leaves room for a much slower machine.
+const cpu_per_unit = 50us
 
 type Op = constant | add(Value, Value)
 
@@ -16,6 +21,8 @@ Op is Instruction {
 
 type Shape =
   | chain
+  | chain_of_reads
+  | chain_sealed_backward
   | branches
   | nested_loops
   | switch
@@ -23,6 +30,8 @@ type Shape =
   | copies
   | many_variables
   | long_lived
+  | uninitialised_chain
+  | uninitialised_switch
 
 // Variable 0 is changed along the way. Variable 1 is only read, so it should need no merges.
 fn update(edit builder: Builder<Int, Op>, block: Block) {
@@ -36,12 +45,40 @@ fn block_after(edit builder: Builder<Int, Op>, sources: [Block]) -> Block {
   block
 }
 
+fn sealed_chain(edit builder: Builder<Int, Op>, size: Size) -> List<Block> {
+  var blocks = List<Block>()
+  for _ in 0..size {
+    block = block_after(edit builder, [blocks.last() else entry])
+    builder.seal(block)
+    blocks.push(block)
+  }
+
+  blocks
+}
+
 // Describes a shape, and returns its last block and the number of merges that it needs.
 fn describe(edit builder: Builder<Int, Op>, shape: Shape, size: Size) -> (Block, Int) {
   var last = entry
   match shape {
     :chain => {
       for _ in 0..size { last = block_after(edit builder, [last]) }
+      (last, 0)
+    }
+    // Each search has to stop at the answer that an earlier one left on its way.
+    :chain_of_reads => {
+      for block in reverse sealed_chain(edit builder, size) { _ = builder.read(block, 1) }
+      (entry, 0)
+    }
+    // Each block's merge is replaced by the one before it, which makes one long chain to follow.
+    :chain_sealed_backward => {
+      var blocks = List<Block>()
+      for _ in 0..size {
+        last = block_after(edit builder, [last])
+        _ = builder.read(last, 1)
+        blocks.push(last)
+      }
+
+      for block in reverse blocks { builder.seal(block) }
       (last, 0)
     }
     :branches => {
@@ -115,10 +152,47 @@ fn describe(edit builder: Builder<Int, Op>, shape: Shape, size: Size) -> (Block,
       for variable in 0..side { _ = builder.read(last, variable) }
       (last, 0)
     }
+    // Every read is reported, however far it is from the entry.
+    :uninitialised_chain => {
+      for block in sealed_chain(edit builder, size) { _ = builder.read(block, 2) }
+      (entry, 0)
+    }
+    // Each arm reads a variable of its own, which shouldn't cost a visit to the other arms.
+    :uninitialised_switch => {
+      for variable in 2..size + 2 {
+        _ = builder.read(block_after(edit builder, [entry]), variable)
+      }
+
+      (entry, 0)
+    }
   }
 }
 
+// Finishes a shape, checks its numbers of merges and reports, and returns its number of blocks.
+fn build(shape: Shape, size: Size) -> Size {
+  var builder = Builder<Int, Op>.new()
+  for variable in 0..2 {
+    builder.write(entry, variable, builder.append(entry, :constant))
+  }
+
+  (last, expected) = describe(edit builder, shape, size)
+  _ = builder.append(last, :add(builder.read(last, 0), builder.read(last, 1)))
+
+  built = builder.finish_allowing_uninitialised()
+  merges = built.function.blocks.sum(block => block.merges.size)
+  if merges != expected { fail WrongMergeCount { shape, expected, actual: merges } }
+
+  reports = if shape is :uninitialised_chain | :uninitialised_switch { size } else { 0 }
+  if built.uninitialised_reads.size != reports {
+    fail WrongReportCount { shape, expected: reports, actual: built.uninitialised_reads.size }
+  }
+
+  built.function.blocks.size
+}
+
 data WrongMergeCount { shape: Shape, expected: Int, actual: Int }
+data WrongReportCount { shape: Shape, expected: Int, actual: Int }
+data Stopped { shape: Shape, report: tasks.StopReport }
 
 fn main() {
   size = match Env.args().first() {
@@ -126,19 +200,13 @@ fn main() {
     none => 200_000
   }
 
+  limits = tasks.Limits { cpu: :total(1s + cpu_per_unit * size) }
   for shape in Shape.all {
     start = Clock.monotonic()
-    var builder = Builder<Int, Op>.new()
-    for variable in 0..2 {
-      builder.write(entry, variable, builder.append(entry, :constant))
+    block_count = tasks.isolated(limits, () => build(shape, size)) catch tasks.StopReport(report) {
+      fail Stopped { shape, report }
     }
 
-    (last, expected) = describe(edit builder, shape, size)
-    _ = builder.append(last, :add(builder.read(last, 0), builder.read(last, 1)))
-
-    function = builder.finish().function
-    actual = function.blocks.sum(block => block.merges.size)
-    if actual != expected { fail WrongMergeCount { shape, expected, actual } }
-    Console.print("{shape.name}: {function.blocks.size} blocks in {Clock.monotonic() - start}")
+    Console.print("{shape.name}: {block_count} blocks in {Clock.monotonic() - start}")
   }
 }
