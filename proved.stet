@@ -20,6 +20,16 @@ pub fn verify(function: Function<Int, AnyInstruction>) {
   function.verify()
 }
 
+// A value that's taken from a verified function is neither defined nor used in it.
+pub fn verify_and_take_value(edit function: Function<Int, AnyInstruction>) -> Value {
+  claim if succeeds {
+    not function.has_definition_of(result) and not function.has_use_of(result)
+  }
+
+  function.verify()
+  function.new_value()
+}
+
 pub type Call =
   | add_block
   | jump(Block, Block)

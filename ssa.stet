@@ -67,6 +67,8 @@ pub data Statement<I: Instruction> { value: Value, instruction: I }
 // Returns a value that nothing defines yet, for a statement or a merge that you're adding.
 pub fn Function.new_value(edit self) -> Value {
   claim result.index == old @value_count and @value_count == result.index + 1
+  claim identical(self, Function { ..old self, value_count: @value_count })
+  claim if (old self).is_valid() { not @has_definition_of(result) and not @has_use_of(result) }
 
   @value_count += 1
   Value { index: @value_count - 1 }

@@ -6,6 +6,8 @@ part of ssa
 pub spec fn Function.is_valid(self) -> Bool {
   @has_plain_entry()
     and @defines_each_value_once()
+    and @counts_its_values()
+    and @uses_only_defined_values()
     and @merges_match_predecessors()
     and every path: List<Block> {
       if @is_path(path) { @has_operands_ready(path) }
@@ -24,6 +26,32 @@ pub spec fn Function.defines_each_value_once(self) -> Bool {
     every other: Definition {
       if @value_at(one) is not none and @value_at(one) == @value_at(other) { one == other }
     }
+  }
+}
+
+pub spec fn Function.counts_its_values(self) -> Bool {
+  every definition: Definition {
+    if @value_at(definition) is some(value) { value.index < @value_count }
+  }
+}
+
+// This covers the blocks that can't be reached too.
+pub spec fn Function.uses_only_defined_values(self) -> Bool {
+  every value: Value {
+    if @has_use_of(value) { @has_definition_of(value) }
+  }
+}
+
+pub spec fn Function.has_definition_of(self, value: Value) -> Bool {
+  any definition: Definition { @value_at(definition) == value }
+}
+
+pub spec fn Function.has_use_of(self, value: Value) -> Bool {
+  any block in @blocks {
+    (any statement in block.statements { statement.instruction.operands().has(value) })
+      or any merge in block.merges {
+        any _, input in merge.inputs { input == value }
+      }
   }
 }
 
@@ -98,9 +126,11 @@ pub spec fn Function.has_predecessors(self, predecessors: [List<Block>]) -> Bool
 
 // Whether this has each of the function's definitions under its value, and nothing else.
 pub spec fn Function.has_definitions(self, definitions: [Definition?]) -> Bool {
-  @lists_only_definitions(definitions) and every definition: Definition {
-    if @value_at(definition) is some(value) { is_listed(definitions, value, definition) }
-  }
+  definitions.size == @value_count
+    and @lists_only_definitions(definitions)
+    and every definition: Definition {
+      if @value_at(definition) is some(value) { is_listed(definitions, value, definition) }
+    }
 }
 
 pub spec fn Function.lists_only_definitions(self, definitions: [Definition?]) -> Bool {

@@ -100,6 +100,19 @@ test "an unreachable block can use any value, but can't supply one to a reachabl
   expect function.verify() fails :not_dominated(use(4, 5))
 }
 
+test "an unreachable block can't use a value that nothing defines" {
+  operand = each(6, 7)
+  var function = counting_loop()
+  function.value_count = 7
+  if each(true, false) {
+    function.blocks.push(BasicBlock { statements: [statement(5, [1, operand])] })
+  } else {
+    function.blocks.push(BasicBlock { merges: [merge(5, [(4, operand)])], successors: [b(4)] })
+  }
+
+  expect function.verify() fails :undefined(use(5, operand))
+}
+
 test "a violation says what's wrong" {
   expect "{ssa.Violation.not_dominated(use(4, 3))}"
     == "v4 uses v3, which isn't defined first on every path"
