@@ -15,6 +15,8 @@ pub type Builder<V: Key + Copy + Owned, I: Instruction> {
   // The uses of values from other blocks. They can't be judged until all the jumps are known.
   distant_uses: List<(Value, Block)>,
 }
+  // The lookup knows of every block and every jump.
+  claim @lookup.has_blocks(@blocks.size) and knows_jumps(@lookup.predecessors, @blocks)
   // No call undoes a seal or a jump, so what's refused once is refused from then on.
   claim every pub method {
     every block: Block {
@@ -73,6 +75,7 @@ pub type Built<V: Owned, I: Instruction> {
 // the read or the instruction was in an unreachable block.
 pub fn Built.resolve(self, value: Value) -> Value? {
   require value.index < @definitions.size
+  claim result == resolved(@definitions, value)
 
   @definitions[value.index]
 }
@@ -80,6 +83,7 @@ pub fn Built.resolve(self, value: Value) -> Value? {
 // Starts with just the block `entry`, which is sealed.
 pub fn Builder.new() -> Builder<V, I> {
   claim result.has_seal(entry) and not result.has_jump_from(entry)
+  claim result.blocks.size == 1 and is_blank(result.blocks[0])
 
   var builder = Builder<V, I> {
     blocks: [],
@@ -95,6 +99,8 @@ pub fn Builder.new() -> Builder<V, I> {
 
 pub fn Builder.add_block(edit self) -> Block {
   claim not @has_seal(result)
+  claim result.index == old @blocks.size and @blocks.size == result.index + 1
+  claim identical(@blocks[..result.index], old @blocks) and is_blank(@blocks[result.index])
 
   @blocks.push(BasicBlock {})
   @lookup.add_block()
@@ -105,6 +111,11 @@ pub fn Builder.add_block(edit self) -> Block {
 pub fn Builder.jump(edit self, source: Block, target: Block) fails TooLate {
   claim fails == (old self).has_seal(target)
   claim if fails { identical(self, old self) } else { @has_jump_from(source) }
+  claim if succeeds {
+    before = (old @blocks)[source.index]
+    after = BasicBlock { ..before, successors: before.successors + [target] }
+    identical(@blocks, (old @blocks).with_item_at(source.index, after))
+  }
 
   if @is_sealed(target) { fail :jump_to_sealed(target) }
   @blocks[source.index].successors.push(target)
@@ -115,6 +126,7 @@ pub fn Builder.jump(edit self, source: Block, target: Block) fails TooLate {
 // change the result. Sealing again does nothing.
 pub fn Builder.seal(edit self, block: Block) {
   claim @has_seal(block)
+  claim identical(@blocks, old @blocks)
 
   @lookup.seal(block)
 }
@@ -127,6 +139,13 @@ pub fn Builder.is_sealed(self, block: Block) -> Bool {
 
 // Adds an instruction at the end of a block, ahead of its jumps, and returns its value.
 pub fn Builder.append(edit self, block: Block, take instruction: I) -> Value {
+  claim {
+    before = (old @blocks)[block.index]
+    added = Statement { value: result, instruction: old instruction }
+    after = BasicBlock { ..before, statements: before.statements + [added] }
+    identical(@blocks, (old @blocks).with_item_at(block.index, after))
+  }
+
   for operand in instruction.operands() { @note_use(operand, block) }
   value = @add_value(Origin { block })
   @blocks[block.index].statements.push(Statement { value, instruction })
@@ -137,6 +156,7 @@ pub fn Builder.append(edit self, block: Block, take instruction: I) -> Value {
 pub fn Builder.write(edit self, block: Block, variable: V, value: Value) fails TooLate {
   claim fails == (old self).has_jump_from(block)
   claim if fails { identical(self, old self) }
+  claim identical(@blocks, old @blocks)
 
   if not @blocks[block.index].successors.is_empty() { fail :write_after_jump(block) }
   @note_use(value, block)
@@ -146,6 +166,8 @@ pub fn Builder.write(edit self, block: Block, variable: V, value: Value) fails T
 // Returns a value for what a variable holds at the end of a block, as described so far. Use it as
 // an operand or in a write. Each read gets its own value, which `finish` replaces by a definition.
 pub fn Builder.read(edit self, block: Block, variable: V) -> Value {
+  claim identical(@blocks, old @blocks)
+
   number = @number_of(variable)
   source = @lookup.read(block, number)
   @add_value(Origin { block, reading: Reading { variable: number, source } })
@@ -157,6 +179,8 @@ pub fn Builder.finish(take self) -> Built<V, I> fails Uninitialised<V> | OutOfSc
   claim if succeeds {
     result.function.is_valid() and result.uninitialised_reads.is_empty()
   }
+
+  claim if succeeds { result.keeps_blocks(old @blocks) }
 
   built = @finish_allowing_uninitialised()
   if not built.uninitialised_reads.is_empty() {
@@ -171,19 +195,24 @@ pub fn Builder.finish(take self) -> Built<V, I> fails Uninitialised<V> | OutOfSc
 pub fn Builder.finish_allowing_uninitialised(take self) -> Built<V, I>
     fails OutOfScope | Violation {
   claim if succeeds { result.function.is_valid() }
+  claim if succeeds { result.keeps_blocks(old @blocks) }
 
-  var lookup = take @lookup
-  for index in 0..@blocks.size { lookup.seal(Block { index: u32(index) }) }
+  for index in 0..@blocks.size {
+    invariant identical(@blocks, old @blocks)
 
-  dominance = Dominance.of(lookup.predecessors)
+    @seal(Block { index: u32(index) })
+  }
+
+  dominance = Dominance.of(@lookup.predecessors)
   for (value, block) in @distant_uses {
     if not dominance.dominates(@origins[value.index].block, block) {
       fail OutOfScope { value, block }
     }
   }
 
-  resolved = resolve(edit lookup, @origins, dominance)
-  built = assemble(take @blocks, @variables.keys(), resolved, dominance)
+  var lookup = take @lookup
+  resolution = resolve(edit lookup, @origins, dominance)
+  built = assemble(take @blocks, @variables.keys(), resolution, dominance)
   built.function.verify()
   built
 }
@@ -192,6 +221,19 @@ pub spec fn Builder.has_seal(self, block: Block) -> Bool { @lookup.has_seal(bloc
 
 pub spec fn Builder.has_jump_from(self, block: Block) -> Bool {
   block.index < @blocks.size and @blocks[block.index].successors.size > 0
+}
+
+spec fn knows_jumps<V: Owned, I: Instruction>(
+  predecessors: [List<Block>],
+  blocks: [BasicBlock<V, I>],
+) -> Bool {
+  every source: Block {
+    if source.index < blocks.size {
+      every target in blocks[source.index].successors {
+        target.index < predecessors.size and predecessors[target.index].has(source)
+      }
+    }
+  }
 }
 
 fn Builder.add_value(edit self, origin: Origin) -> Value {
@@ -207,49 +249,4 @@ fn Builder.note_use(edit self, value: Value, block: Block) {
 
 fn Builder.number_of(edit self, variable: V) -> Size {
   @variables.get_or_insert_by(variable, () => @lookup.add_variable())
-}
-
-// Empties the unreachable blocks, points operands at their definitions, and puts the merges in.
-fn assemble<V: Copy + Owned, I: Instruction>(
-  take blocks: List<BasicBlock<V, I>>,
-  variables: [V],
-  take resolved: Resolution,
-  dominance: Dominance,
-) -> Built<V, I> {
-  Resolution { definitions, survivors, uninitialised_reads } = take resolved
-  value_count = u32(definitions.size + survivors.size)
-  var function = Function { value_count, initial_values: [], blocks }
-  var unreachable_blocks = List<Block>()
-  for index, edit block in function.blocks {
-    here = Block { index: u32(index) }
-    if not dominance.is_reachable(here) {
-      unreachable_blocks.push(here)
-      block = BasicBlock {}
-    }
-
-    for edit statement in block.statements {
-      statement.instruction.rewrite_operands(operand => definition_of(definitions, operand.index))
-    }
-  }
-
-  for survivor in take survivors {
-    Survivor { value, block, variable, inputs } = take survivor
-    if block == entry {
-      function.initial_values.push(InitialValue { value, variable: variables[variable] })
-    } else {
-      function.blocks[block.index].merges.push(Merge {
-        value,
-        variable: variables[variable],
-        inputs,
-      })
-    }
-  }
-
-  reads = uninitialised_reads.map(each => Read {
-    value: each.value,
-    block: each.block,
-    variable: variables[each.variable],
-  })
-
-  Built { function, uninitialised_reads: reads, unreachable_blocks, definitions }
 }

@@ -52,6 +52,10 @@ pub spec fn Lookup.has_seal(self, block: Block) -> Bool {
   block.index < @waiting.size and @waiting[block.index] is none
 }
 
+pub spec fn Lookup.has_blocks(self, count: Int) -> Bool {
+  @predecessors.size == count and @waiting.size == count
+}
+
 // From now on a lookup may pass through `source`, so nothing more may be written there.
 pub fn Lookup.add_jump(edit self, source: Block, target: Block) {
   require not @is_sealed(target)
@@ -62,6 +66,11 @@ pub fn Lookup.add_jump(edit self, source: Block, target: Block) {
 pub fn Lookup.seal(edit self, block: Block) {
   claim every other: Block {
     @has_seal(other) == (other == block or (old self).has_seal(other))
+  }
+
+  claim @waiting.size == old @waiting.size and @predecessors.size == old @predecessors.size
+  claim every target, sources in old @predecessors {
+    every source in sources { @predecessors[target].has(source) }
   }
 
   waiting = @waiting[block.index].take() else return

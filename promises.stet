@@ -1,0 +1,54 @@
+// Says what a finished function has to do with its description. The builder's claims use these
+// definitions, which are never compiled.
+
+part of ssa
+
+// Whether the function has the described blocks, apart from some that no path comes to.
+pub spec fn Built.keeps_blocks(self, described: [BasicBlock<V, I>]) -> Bool {
+  @function.blocks.size == described.size
+    and not @unreachable_blocks.has(entry)
+    and every here: Block {
+      if here.index < described.size {
+        block = @function.blocks[here.index]
+        if @unreachable_blocks.has(here) {
+          is_blank(block)
+        } else {
+          is_rewritten(block, described[here.index], @definitions)
+            and every target in block.successors { not @unreachable_blocks.has(target) }
+        }
+      }
+    }
+}
+
+pub spec fn is_blank<V: Owned, I: Instruction>(block: BasicBlock<V, I>) -> Bool {
+  block.merges.size == 0 and block.statements.size == 0 and block.successors.size == 0
+}
+
+// Whether a block has the described jumps and statements, in order, with each operand resolved.
+pub spec fn is_rewritten<V: Owned, I: Instruction>(
+  block: BasicBlock<V, I>,
+  described: BasicBlock<V, I>,
+  definitions: [Value?],
+) -> Bool {
+  block.successors == described.successors
+    and block.statements.size == described.statements.size
+    and every at, statement in block.statements {
+      is_resolved(statement, described.statements[at], definitions)
+    }
+}
+
+pub spec fn is_resolved<I: Instruction>(
+  statement: Statement<I>,
+  described: Statement<I>,
+  definitions: [Value?],
+) -> Bool {
+  (before, after) = (described.instruction.operands(), statement.instruction.operands())
+  statement.value == described.value
+    and after.size == before.size
+    and every at, operand in before { resolved(definitions, operand) == after[at] }
+}
+
+// What `Built.resolve` returns.
+pub spec fn resolved(definitions: [Value?], value: Value) -> Value? {
+  try definitions.get(value.index)
+}
