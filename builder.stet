@@ -180,7 +180,11 @@ pub fn Builder.finish(take self) -> Built<V, I> fails Uninitialised<V> | OutOfSc
     result.function.is_valid() and result.uninitialised_reads.is_empty()
   }
 
-  claim if succeeds { result.keeps_blocks(old @blocks) }
+  claim if succeeds {
+    result.keeps_blocks(old @blocks) and result.resolves_statements_to_themselves()
+  }
+
+  claim if succeeds { result.function.has_no_merge_of_one_value() }
 
   built = @finish_allowing_uninitialised()
   if not built.uninitialised_reads.is_empty() {
@@ -195,7 +199,11 @@ pub fn Builder.finish(take self) -> Built<V, I> fails Uninitialised<V> | OutOfSc
 pub fn Builder.finish_allowing_uninitialised(take self) -> Built<V, I>
     fails OutOfScope | Violation {
   claim if succeeds { result.function.is_valid() }
-  claim if succeeds { result.keeps_blocks(old @blocks) }
+  claim if succeeds {
+    result.keeps_blocks(old @blocks) and result.resolves_statements_to_themselves()
+  }
+
+  claim if succeeds { result.function.has_no_merge_of_one_value() }
 
   for index in 0..@blocks.size {
     invariant identical(@blocks, old @blocks)
@@ -214,6 +222,7 @@ pub fn Builder.finish_allowing_uninitialised(take self) -> Built<V, I>
   resolution = resolve(edit lookup, @origins, dominance)
   built = assemble(take @blocks, @variables.keys(), resolution, dominance)
   built.function.verify()
+  built.audit() catch flaw { panic("the builder made a wrong function: {flaw}") }
   built
 }
 

@@ -52,3 +52,30 @@ pub spec fn is_resolved<I: Instruction>(
 pub spec fn resolved(definitions: [Value?], value: Value) -> Value? {
   try definitions.get(value.index)
 }
+
+pub spec fn Built.resolves_statements_to_themselves(self) -> Bool {
+  every block in @function.blocks {
+    every statement in block.statements {
+      resolved(@definitions, statement.value) == statement.value
+    }
+  }
+}
+
+pub spec fn Function.has_no_merge_of_one_value(self) -> Bool {
+  every block in @blocks {
+    every merge in block.merges { joins_two_values(merge) }
+  }
+}
+
+// Whether a merge has two different inputs, apart from itself.
+pub spec fn joins_two_values<V: Owned>(merge: Merge<V>) -> Bool {
+  any one: Value {
+    one != merge.value and has_input(merge, one) and any other: Value {
+      other != merge.value and other != one and has_input(merge, other)
+    }
+  }
+}
+
+pub spec fn has_input<V: Owned>(merge: Merge<V>, value: Value) -> Bool {
+  any _, input in merge.inputs { input == value }
+}

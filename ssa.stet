@@ -2,7 +2,7 @@
 
 pub module
 
-part assembly, builder, promises, validity, verifier
+part assembly, audit, builder, promises, validity, verifier
 part proofs/verifier_lemmas
 
 import ./dominance { Dominance, passes_dominators }
