@@ -9,8 +9,7 @@ pub type Builder<V: Key + Copy + Owned, I: Instruction> {
   blocks: List<BasicBlock<V, I>>,
   // Indexed by value.
   origins: List<Origin>,
-  // Each variable's number, which is also its position here.
-  variables: Map<V, Size>,
+  variables: Map<V, Variable>,
   lookup: Lookup,
   // The uses of values from other blocks. They can't be judged until all the jumps are known.
   distant_uses: List<(Value, Block)>,
@@ -24,6 +23,16 @@ pub type Builder<V: Key + Copy + Owned, I: Instruction> {
         and (if (old self).has_jump_from(block) { @has_jump_from(block) })
     }
   }
+
+type Variable {
+  // Its name in the lookup, which is also its position among the builder's variables.
+  number: Size,
+  // All its reads and writes, in the order that they were made. The audit goes by these.
+  accesses: List<Access> = [],
+}
+
+// A read and the value that it returned, or a write and the value that it was given.
+type Access = read(Block, Value) | write(Block, Value)
 
 // A call that was refused, since it could make the answer to an earlier read wrong.
 pub type TooLate = jump_to_sealed(Block) | write_after_jump(Block)
@@ -83,7 +92,7 @@ pub fn Built.resolve(self, value: Value) -> Value? {
 // Starts with just the block `entry`, which is sealed.
 pub fn Builder.new() -> Builder<V, I> {
   claim result.has_seal(entry) and not result.has_jump_from(entry)
-  claim result.blocks.size == 1 and is_blank(result.blocks[0])
+  claim result.blocks.size == 1 and is_blank(result.blocks[0]) and result.variables.is_empty()
 
   var builder = Builder<V, I> {
     blocks: [],
@@ -101,6 +110,7 @@ pub fn Builder.add_block(edit self) -> Block {
   claim not @has_seal(result)
   claim result.index == old @blocks.size and @blocks.size == result.index + 1
   claim identical(@blocks[..result.index], old @blocks) and is_blank(@blocks[result.index])
+  claim identical(@variables, old @variables)
 
   @blocks.push(BasicBlock {})
   @lookup.add_block()
@@ -117,6 +127,8 @@ pub fn Builder.jump(edit self, source: Block, target: Block) fails TooLate {
     identical(@blocks, (old @blocks).with_item_at(source.index, after))
   }
 
+  claim identical(@variables, old @variables)
+
   if @is_sealed(target) { fail :jump_to_sealed(target) }
   @blocks[source.index].successors.push(target)
   @lookup.add_jump(source, target)
@@ -126,7 +138,7 @@ pub fn Builder.jump(edit self, source: Block, target: Block) fails TooLate {
 // change the result. Sealing again does nothing.
 pub fn Builder.seal(edit self, block: Block) {
   claim @has_seal(block)
-  claim identical(@blocks, old @blocks)
+  claim identical(@blocks, old @blocks) and identical(@variables, old @variables)
 
   @lookup.seal(block)
 }
@@ -146,6 +158,8 @@ pub fn Builder.append(edit self, block: Block, take instruction: I) -> Value {
     identical(@blocks, (old @blocks).with_item_at(block.index, after))
   }
 
+  claim identical(@variables, old @variables)
+
   for operand in instruction.operands() { @note_use(operand, block) }
   value = @add_value(Origin { block })
   @blocks[block.index].statements.push(Statement { value, instruction })
@@ -157,18 +171,22 @@ pub fn Builder.write(edit self, block: Block, variable: V, value: Value) fails T
   claim fails == (old self).has_jump_from(block)
   claim if fails { identical(self, old self) }
   claim identical(@blocks, old @blocks)
+  claim if succeeds {
+    adds_access(old @variables, @variables, variable, :write(block, value))
+  }
 
   if not @blocks[block.index].successors.is_empty() { fail :write_after_jump(block) }
   @note_use(value, block)
-  @lookup.write(block, @number_of(variable), value)
+  @lookup.write(block, @note_access(variable, :write(block, value)), value)
 }
 
 // Returns a value for what a variable holds at the end of a block, as described so far. Use it as
 // an operand or in a write. Each read gets its own value, which `finish` replaces by a definition.
 pub fn Builder.read(edit self, block: Block, variable: V) -> Value {
   claim identical(@blocks, old @blocks)
+  claim adds_access(old @variables, @variables, variable, :read(block, result))
 
-  number = @number_of(variable)
+  number = @note_access(variable, :read(block, @next_value()))
   source = @lookup.read(block, number)
   @add_value(Origin { block, reading: Reading { variable: number, source } })
 }
@@ -246,9 +264,12 @@ spec fn knows_jumps<V: Owned, I: Instruction>(
 }
 
 fn Builder.add_value(edit self, origin: Origin) -> Value {
+  value = @next_value()
   @origins.push(origin)
-  Value { index: u32(@origins.size - 1) }
+  value
 }
+
+fn Builder.next_value(self) -> Value { Value { index: u32(@origins.size) } }
 
 fn Builder.note_use(edit self, value: Value, block: Block) {
   require value.index < @origins.size
@@ -256,6 +277,10 @@ fn Builder.note_use(edit self, value: Value, block: Block) {
   if @origins[value.index].block != block { @distant_uses.push((value, block)) }
 }
 
-fn Builder.number_of(edit self, variable: V) -> Size {
-  @variables.get_or_insert_by(variable, () => @lookup.add_variable())
+// Returns the variable's number.
+fn Builder.note_access(edit self, variable: V, access: Access) -> Size {
+  edit known =
+    @variables.get_or_insert_by(variable, () => Variable { number: @lookup.add_variable() })
+  known.accesses.push(access)
+  known.number
 }

@@ -79,3 +79,19 @@ pub spec fn joins_two_values<V: Owned>(merge: Merge<V>) -> Bool {
 pub spec fn has_input<V: Owned>(merge: Merge<V>, value: Value) -> Bool {
   any _, input in merge.inputs { input == value }
 }
+
+spec fn accesses_of<V: Key + Owned>(variables: Map<V, Variable>, variable: V) -> [Access] {
+  if variables.get(variable) is some(known) { known.accesses } else { [] }
+}
+
+// Whether one access has been added, and nothing else has happened to any variable.
+spec fn adds_access<V: Key + Owned>(
+  before: Map<V, Variable>,
+  after: Map<V, Variable>,
+  variable: V,
+  access: Access,
+) -> Bool {
+  accesses_of(after, variable) == accesses_of(before, variable) + [access] and every other: V {
+    other == variable or accesses_of(after, other) == accesses_of(before, other)
+  }
+}
