@@ -4,9 +4,16 @@
 part of ssa
 
 // A bug in this package. No description should cause one.
-type Flaw = needless_merge(Value) | replaced_statement(Value)
+type Flaw =
+  | needless_merge(Value)
+  | replaced_statement(Value)
+  | unresolved_read(Value)
+  | wrong_value(Block, Value)
 
-fn Built.audit(self) fails Flaw {
+fn Built.audit<V: Key + Owned, I: Instruction>(self, variables: Map<V, Variable>, tables: Tables)
+    fails Flaw {
+  proved require @function.has_tables(tables)
+  claim if succeeds { @gives_what_variables_hold(variables) }
   claim if succeeds {
     @function.has_no_merge_of_one_value() and @resolves_statements_to_themselves()
   }
@@ -16,6 +23,12 @@ fn Built.audit(self) fails Flaw {
     for statement in block.statements {
       if @resolve(statement.value) != statement.value { fail :replaced_statement(statement.value) }
     }
+  }
+
+  var tracer = Tracer.new(@function.blocks.size)
+  for variable, known in variables {
+    @trace(tables, variable, known.accesses, edit tracer)
+    proof tracing_suffices(self, tables, variable, known.accesses, tracer.expected)
   }
 }
 

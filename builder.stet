@@ -202,6 +202,7 @@ pub fn Builder.finish(take self) -> Built<V, I> fails Uninitialised<V> | OutOfSc
     result.keeps_blocks(old @blocks) and result.resolves_statements_to_themselves()
   }
 
+  claim if succeeds { result.gives_what_variables_hold(old @variables) }
   claim if succeeds { result.function.has_no_merge_of_one_value() }
 
   built = @finish_allowing_uninitialised()
@@ -221,10 +222,11 @@ pub fn Builder.finish_allowing_uninitialised(take self) -> Built<V, I>
     result.keeps_blocks(old @blocks) and result.resolves_statements_to_themselves()
   }
 
+  claim if succeeds { result.gives_what_variables_hold(old @variables) }
   claim if succeeds { result.function.has_no_merge_of_one_value() }
 
   for index in 0..@blocks.size {
-    invariant identical(@blocks, old @blocks)
+    invariant identical(@blocks, old @blocks) and identical(@variables, old @variables)
 
     @seal(Block { index: u32(index) })
   }
@@ -239,8 +241,8 @@ pub fn Builder.finish_allowing_uninitialised(take self) -> Built<V, I>
   var lookup = take @lookup
   resolution = resolve(edit lookup, @origins, dominance)
   built = assemble(take @blocks, @variables.keys(), resolution, dominance)
-  built.function.verify()
-  built.audit() catch flaw { panic("the builder made a wrong function: {flaw}") }
+  tables = built.function.verified_tables()
+  built.audit(@variables, tables) catch flaw { panic("the builder made a wrong function: {flaw}") }
   built
 }
 

@@ -95,3 +95,83 @@ spec fn adds_access<V: Key + Owned>(
     other == variable or accesses_of(after, other) == accesses_of(before, other)
   }
 }
+
+// Whether every read gives what an ordinary variable would hold, along every path that comes to it.
+spec fn Built.gives_what_variables_hold<V: Key + Owned, I: Instruction>(
+  self,
+  variables: Map<V, Variable>,
+) -> Bool {
+  every variable, known in variables { @reads_right(variable, known.accesses) }
+}
+
+spec fn Built.reads_right<V: Key + Owned, I: Instruction>(
+  self,
+  variable: V,
+  accesses: [Access],
+) -> Bool {
+  every path: List<Block> {
+    every at in 0..accesses.size {
+      if @function.is_path(path) { @is_right_along(path, variable, accesses, at) }
+    }
+  }
+}
+
+// If this access is a read in the path's last block, it resolves to a definition that the path has
+// passed, and that holds what the variable does.
+spec fn Built.is_right_along<V: Key + Owned, I: Instruction>(
+  self,
+  path: [Block],
+  variable: V,
+  accesses: [Access],
+  at: Int,
+) -> Bool {
+  if 0 <= at < accesses.size and accesses[at] is :read(block, value) and path.last() == block {
+    held = if last_write(accesses[..at], block) is some(written) {
+      @content_of(path, written)
+    } else {
+      @held_after(path[..path.size - 1], variable, accesses)
+    }
+
+    resolved(@definitions, value) is some(definition)
+      and block.index < @function.blocks.size
+      and @function.has_defined(path, @function.blocks[block.index].statements.size, definition)
+      and @function.content(path, definition) == held
+  }
+}
+
+// What a value or a variable holds in a run. A statement's result comes with the length that the
+// path had when it ran, so one from an earlier pass of a loop can't be taken for a later one.
+spec type Content<V: Owned> = initial(V) | computed(Value, Int)
+
+// What an ordinary variable holds once all the blocks on a path have run.
+spec fn Built.held_after(self, path: [Block], variable: V, accesses: [Access]) -> Content<V>? {
+  last = path.last() else return :initial(variable)
+  if last_write(accesses, last) is some(written) { return @content_of(path, written) }
+  @held_after(path[..path.size - 1], variable, accesses)
+}
+
+spec fn last_write(accesses: [Access], block: Block) -> Value? {
+  last = try accesses.last()
+  if last is :write(home, value) and home == block { return value }
+  last_write(accesses[..accesses.size - 1], block)
+}
+
+// Like `content`, for a value that the builder returned.
+spec fn Built.content_of(self, path: [Block], value: Value) -> Content<V>? {
+  @function.content(path, try resolved(@definitions, value))
+}
+
+// What a value holds once all the blocks on a path have run, or none if it's undefined there.
+spec fn Function.content(self, path: [Block], value: Value) -> Content<V>? {
+  if path.is_empty() {
+    return :initial((try @initial_values.first_where(each => each.value == value)).variable)
+  }
+
+  (before, block) = (path[..path.size - 1], try @blocks.get(path[path.size - 1].index))
+  if block.statements.any(each => each.value == value) { return :computed(value, path.size) }
+  if block.merges.first_where(each => each.value == value) is some(merge) {
+    return @content(before, try merge.inputs.get(try before.last()))
+  }
+
+  @content(before, value)
+}

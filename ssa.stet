@@ -2,9 +2,10 @@
 
 pub module
 
-part assembly, audit, builder, promises, validity, verifier
-part proofs/verifier_lemmas
+part assembly, audit, builder, promises, tracing, validity, verifier
+part proofs/tracing_lemmas, proofs/verifier_lemmas
 
+import ./block_tables { BlockMap }
 import ./dominance { Dominance, passes_dominators }
 import ./lookup { Lookup }
 import ./resolution { Origin, Reading, Resolution, Survivor, definition_of, resolve }

@@ -12,17 +12,55 @@ fn described() -> Builder<Text, Op> {
   builder
 }
 
+fn audit(built: Built<Text, Op>) {
+  built.audit(described().variables, built.function.verified_tables())
+}
+
 test "the audit finds a merge of one value, with or without itself" {
   var built = described().finish()
-  built.audit()
+  audit(built)
 
   edit merge = built.function.blocks[1].merges[0]
   merge.inputs[b(3)] = each(v(0), merge.value)
-  expect built.audit() fails :needless_merge(v(3))
+  expect audit(built) fails :needless_merge(v(3))
 }
 
 test "the audit finds a statement that resolves to another" {
   var built = described().finish()
   built.definitions[1] = v(0)
-  expect built.audit() fails :replaced_statement(v(1))
+  expect audit(built) fails :replaced_statement(v(1))
+}
+
+test "the audit finds a read that's given an older value, or none" {
+  var built = described().finish()
+  built.definitions[2] = each(v(0), v(3))
+  expect audit(built) fails :wrong_value(_, _)
+
+  built.definitions[2] = none
+  expect audit(built) fails :unresolved_read(v(2))
+}
+
+test "the audit finds a read that's given a value from the last pass of a loop" {
+  var builder = with_blocks(2)
+  _ = assign(edit builder, entry, "x")
+  x = builder.read(b(1), "x")
+  next = assign(edit builder, b(1), "x")
+  connect(edit builder, [(0, 1), (1, 1)])
+  var built = builder.finish()
+  built.definitions[x.index] = next
+  expect built.audit(builder.variables, built.function.verified_tables()) fails :wrong_value(
+    b(1),
+    next,
+  )
+}
+
+test "the audit finds a read that's given another variable's initial value" {
+  var builder = with_blocks(1)
+  (x, y) = (builder.read(entry, "x"), builder.read(entry, "y"))
+  var built = builder.finish_allowing_uninitialised()
+  wrong = try built.resolve(y)
+  built.definitions[x.index] = wrong
+  expect built.audit(builder.variables, built.function.verified_tables()) fails :wrong_value(
+    entry, wrong,
+  )
 }

@@ -45,6 +45,15 @@ pub Violation is Shown {
 pub fn Function.verify(self) fails Violation {
   claim if succeeds { @is_valid() }
 
+  _ = @verified_tables()
+}
+
+// What the verifier works out about a function.
+type Tables { predecessors: List<List<Block>>, scopes: Scopes }
+
+fn Function.verified_tables(self) -> Tables fails Violation {
+  claim if succeeds { @is_valid() and @has_tables(result) }
+
   first = @blocks.first() else fail :no_entry
   if first.merges.first() is some(merge) { fail :merge_in_entry(merge.value) }
 
@@ -58,7 +67,9 @@ pub fn Function.verify(self) fails Violation {
     scopes.check_statements(Block { index: u32(index) }, block.statements)
   }
 
-  proof checks_suffice(self, predecessors, scopes)
+  tables = Tables { predecessors, scopes }
+  proof checks_suffice(self, tables)
+  tables
 }
 
 // Lists the blocks that jump to each block, by that block's index. Each list is in ascending order,

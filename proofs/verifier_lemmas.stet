@@ -70,21 +70,17 @@ spec fn is_checked<V: Owned, I: Instruction>(
 }
 
 // Whether the verifier's tables describe this function.
-spec fn Function.has_tables(self, predecessors: [List<Block>], scopes: Scopes) -> Bool {
+spec fn Function.has_tables(self, tables: Tables) -> Bool {
   @has_plain_entry()
-    and @has_predecessors(predecessors)
-    and @has_definitions(scopes.definitions)
-    and scopes.dominance.fits(predecessors)
+    and @has_predecessors(tables.predecessors)
+    and @has_definitions(tables.scopes.definitions)
+    and tables.scopes.dominance.fits(tables.predecessors)
 }
 
-proof fn checks_suffice<V: Owned, I: Instruction>(
-  function: Function<V, I>,
-  predecessors: [List<Block>],
-  scopes: Scopes,
-) {
-  require function.has_tables(predecessors, scopes)
+proof fn checks_suffice<V: Owned, I: Instruction>(function: Function<V, I>, tables: Tables) {
+  require function.has_tables(tables)
   require every index, block in function.blocks {
-    is_checked(block, index, predecessors[index], scopes)
+    is_checked(block, index, tables.predecessors[index], tables.scopes)
   }
 
   claim function.is_valid()
@@ -95,7 +91,7 @@ proof fn checks_suffice<V: Owned, I: Instruction>(
     prove path[path.size - 1].index < function.blocks.size
     prove every operand: Value {
       every done: Int {
-        if scopes.allows(operand, path[path.size - 1].index, done) {
+        if tables.scopes.allows(operand, path[path.size - 1].index, done) {
           function.has_defined(
             path,
             min(done, function.blocks[path[path.size - 1].index].statements.size),
@@ -104,33 +100,32 @@ proof fn checks_suffice<V: Owned, I: Instruction>(
         }
       }
     } by {
-      allowed_is_defined(function, predecessors, scopes, path, done, operand)
+      allowed_is_defined(function, tables, path, done, operand)
     }
   }
 }
 
 proof fn allowed_is_defined<V: Owned, I: Instruction>(
   function: Function<V, I>,
-  predecessors: [List<Block>],
-  scopes: Scopes,
+  tables: Tables,
   path: [Block],
   done: Int,
   operand: Value,
 ) {
-  require function.has_tables(predecessors, scopes), function.is_path(path)
+  require function.has_tables(tables), function.is_path(path)
   require path[path.size - 1].index < function.blocks.size
-  require scopes.allows(operand, path[path.size - 1].index, done)
+  require tables.scopes.allows(operand, path[path.size - 1].index, done)
   claim function.has_defined(
     path,
     min(done, function.blocks[path[path.size - 1].index].statements.size),
     operand,
   )
 
-  if scopes.definitions[operand.index] is some(definition) {
+  if tables.scopes.definitions[operand.index] is some(definition) {
     match definition {
       :initial(_) => {}
       :merge(home, _) | :statement(home, _) =>
-        passes_dominators(scopes.dominance, predecessors, path, path.size - 1, home)
+        passes_dominators(tables.scopes.dominance, tables.predecessors, path, path.size - 1, home)
     }
   }
 }
