@@ -2,7 +2,8 @@
 
 part of ssa
 
-// Empties the unreachable blocks, points operands at their definitions, and puts the merges in.
+// Empties the unreachable blocks, points operands at their definitions, and puts the merges in. The
+// uninitialised reads are left for the audit to find.
 fn assemble<V: Copy + Owned, I: Instruction>(
   take blocks: List<BasicBlock<V, I>>,
   variables: [V],
@@ -11,18 +12,12 @@ fn assemble<V: Copy + Owned, I: Instruction>(
 ) -> Built<V, I> {
   claim if reaches_successors(dominance, old blocks) { result.keeps_blocks(old blocks) }
 
-  Resolution { definitions, survivors, uninitialised_reads } = take resolution
+  Resolution { definitions, survivors } = take resolution
   value_count = u32(definitions.size + survivors.size)
   var function = Function { value_count, initial_values: [], blocks }
   function.add_survivors(survivors, variables)
   unreachable_blocks = rewrite_blocks(edit function.blocks, definitions, dominance)
-  reads = uninitialised_reads.map(each => Read {
-    value: each.value,
-    block: each.block,
-    variable: variables[each.variable],
-  })
-
-  Built { function, uninitialised_reads: reads, unreachable_blocks, definitions }
+  Built { function, uninitialised_reads: [], unreachable_blocks, definitions }
 }
 
 fn Function.add_survivors<V: Copy + Owned, I: Instruction>(

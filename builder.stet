@@ -188,14 +188,16 @@ pub fn Builder.read(edit self, block: Block, variable: V) -> Value {
 
   number = @note_access(variable, :read(block, @next_value()))
   source = @lookup.read(block, number)
-  @add_value(Origin { block, reading: Reading { variable: number, source } })
+  @add_value(Origin { block, source })
 }
 
 // Seals the blocks that aren't sealed yet, and returns the function, which has been verified. A
 // Violation means that your `operands` and `rewrite_operands` disagree.
 pub fn Builder.finish(take self) -> Built<V, I> fails Uninitialised<V> | OutOfScope | Violation {
   claim if succeeds {
-    result.function.is_valid() and result.uninitialised_reads.is_empty()
+    result.function.is_valid()
+      and result.uninitialised_reads.is_empty()
+      and result.function.initial_values.is_empty()
   }
 
   claim if succeeds {
@@ -219,6 +221,14 @@ pub fn Builder.finish_allowing_uninitialised(take self) -> Built<V, I>
     fails OutOfScope | Violation {
   claim if succeeds { result.function.is_valid() }
   claim if succeeds {
+    are_exact_reports(result.uninitialised_reads, result.function.blocks, old @variables)
+  }
+
+  claim if succeeds {
+    result.uninitialised_reads.is_empty() == result.function.initial_values.is_empty()
+  }
+
+  claim if succeeds {
     result.keeps_blocks(old @blocks) and result.resolves_statements_to_themselves()
   }
 
@@ -240,9 +250,12 @@ pub fn Builder.finish_allowing_uninitialised(take self) -> Built<V, I>
 
   var lookup = take @lookup
   resolution = resolve(edit lookup, @origins, dominance)
-  built = assemble(take @blocks, @variables.keys(), resolution, dominance)
+  var built = assemble(take @blocks, @variables.keys(), resolution, dominance)
   tables = built.function.verified_tables()
-  built.audit(@variables, tables) catch flaw { panic("the builder made a wrong function: {flaw}") }
+  built.uninitialised_reads = built.audit(@variables, tables) catch flaw {
+    panic("the builder made a wrong function: {flaw}")
+  }
+
   built
 }
 

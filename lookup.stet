@@ -7,8 +7,8 @@ import ./ssa { Block, Value }
 
 pub type MergeId = index of Lookup.merges
 
-// A value that the user wrote is never looked into here, even if it came from a read. That keeps a
-// variable that was never written apart from one that was given a copy of it.
+// A value that the user wrote is never looked into here, even if it came from a read. The
+// resolution sees through those copies.
 pub type Source = written(Value) | merge(MergeId)
 
 // What a variable holds at the start of a block. If the block has no predecessors, there are no

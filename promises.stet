@@ -175,3 +175,56 @@ spec fn Function.content(self, path: [Block], value: Value) -> Content<V>? {
 
   @content(before, value)
 }
+
+// Whether these are just the reads that some path reaches without writing their variable.
+spec fn are_exact_reports<V: Key + Owned, I: Instruction>(
+  reports: [Read<V>],
+  blocks: [BasicBlock<V, I>],
+  variables: Map<V, Variable>,
+) -> Bool {
+  every each: Read<V> {
+    reports.has(each)
+      == is_uninitialised(blocks, accesses_of(variables, each.variable), each.block, each.value)
+  }
+}
+
+spec fn is_uninitialised<V: Owned, I: Instruction>(
+  blocks: [BasicBlock<V, I>],
+  accesses: [Access],
+  block: Block,
+  value: Value,
+) -> Bool {
+  reads_before_writing(accesses, block, value) and can_arrive_unwritten(blocks, accesses, block)
+}
+
+spec fn reads_before_writing(accesses: [Access], block: Block, value: Value) -> Bool {
+  any at in 0..accesses.size { is_early_read(accesses, at, block, value) }
+}
+
+spec fn is_early_read(accesses: [Access], at: Int, block: Block, value: Value) -> Bool {
+  0 <= at < accesses.size
+    and accesses[at] == :read(block, value)
+    and last_write(accesses[..at], block) is none
+}
+
+// A path with no limit on its length.
+spec data Route { path: List<Block> }
+
+spec fn can_arrive_unwritten<V: Owned, I: Instruction>(
+  blocks: [BasicBlock<V, I>],
+  accesses: [Access],
+  block: Block,
+) -> Bool {
+  any route: Route { arrives_unwritten(blocks, accesses, route.path, block) }
+}
+
+spec fn arrives_unwritten<V: Owned, I: Instruction>(
+  blocks: [BasicBlock<V, I>],
+  accesses: [Access],
+  path: [Block],
+  block: Block,
+) -> Bool {
+  is_path_among(blocks, path)
+    and path.last() == block
+    and every step in 0..path.size - 1 { last_write(accesses, path[step]) is none }
+}

@@ -9,12 +9,10 @@
 import graph { Graph }
 import ./dominance { Dominance }
 import ./lookup { Lookup, MergeId, Source }
-import ./ssa { Block, Read, Value }
+import ./ssa { Block, Value }
 
-// Where the builder handed out a value, and what was read if it isn't an instruction's.
-pub data Origin { block: Block, reading: Reading? = none }
-
-pub data Reading { variable: Size, source: Source }
+// Where the builder handed out a value, and what the lookup found if it's a read's.
+pub data Origin { block: Block, source: Source? = none }
 
 // A merge that's needed. In the entry block it's a variable's initial value, and has no inputs.
 pub data Survivor { value: Value, block: Block, variable: Size, inputs: Map<Block, Value> }
@@ -24,7 +22,6 @@ pub data Resolution {
   definitions: List<Value?>,
   // Their values are numbered after the builder's.
   survivors: List<Survivor>,
-  uninitialised_reads: List<Read<Size>>,
 }
 
 // The nodes are the builder's values, then `merges`, and then the root.
@@ -40,8 +37,7 @@ type Nodes {
 // No reachable block may use a value from a block that doesn't dominate it.
 pub fn resolve(edit lookup: Lookup, origins: [Origin], dominance: Dominance) -> Resolution {
   nodes = Nodes.number(edit lookup, origins.size, dominance)
-  flow = nodes.flow(lookup, origins, dominance)
-  tree = flow.dominators(nodes.root()).tree
+  tree = nodes.flow(lookup, origins, dominance).dominators(nodes.root()).tree
 
   // Each child of the root is a definition, which stands for its whole subtree.
   var definitions = List<Value?>.filled(nodes.root(), none), needed = List<Size>()
@@ -53,11 +49,7 @@ pub fn resolve(edit lookup: Lookup, origins: [Origin], dominance: Dominance) -> 
 
   survivors = needed.map(node => nodes.survivor(node, lookup, dominance, definitions))
   definitions.truncate(origins.size)
-  Resolution {
-    definitions,
-    survivors,
-    uninitialised_reads: nodes.uninitialised_reads(flow, origins),
-  }
+  Resolution { definitions, survivors }
 }
 
 fn fill_subtree(edit definitions: [Value?], tree: Graph, top: u32, value: Value) {
@@ -102,7 +94,7 @@ fn Nodes.flow(self, lookup: Lookup, origins: [Origin], dominance: Dominance) -> 
   var inputs = Graph.new()
   for origin in origins {
     if dominance.is_reachable(origin.block) {
-      inputs.add(if origin.reading is some(reading) { @node_of(reading.source) } else { @root() })
+      inputs.add(if origin.source is some(source) { @node_of(source) } else { @root() })
     }
 
     inputs.end_node()
@@ -116,25 +108,6 @@ fn Nodes.flow(self, lookup: Lookup, origins: [Origin], dominance: Dominance) -> 
 
   inputs.end_node()
   inputs.reversed()
-}
-
-// Finds the reads that an initial value reaches through merges alone. To go on from a read it would
-// have to be written to a variable, which would then be initialised.
-fn Nodes.uninitialised_reads(self, flow: Graph, origins: [Origin]) -> List<Read<Size>> {
-  // allow(slow-guard): the list that it checks has one item
-  is_reached = flow.reached_along([@root()], (source, _) => source >= @first_merge)
-  var reads = List<Read<Size>>()
-  for index, origin in origins {
-    if is_reached[index] and origin.reading is some(reading) {
-      reads.push(Read {
-        value: Value { index: u32(index) },
-        block: origin.block,
-        variable: reading.variable,
-      })
-    }
-  }
-
-  reads
 }
 
 // Calls `visit` with each reachable predecessor of a merge's block, and the node that it passes in.

@@ -2,13 +2,13 @@
 
 pub module
 
-part assembly, audit, builder, promises, tracing, validity, verifier
-part proofs/tracing_lemmas, proofs/verifier_lemmas
+part assembly, audit, builder, promises, reporting, tracing, validity, verifier
+part proofs/reporting_lemmas, proofs/tracing_lemmas, proofs/verifier_lemmas
 
-import ./block_tables { BlockMap }
+import ./block_tables { BlockMap, BlockSet }
 import ./dominance { Dominance, passes_dominators }
 import ./lookup { Lookup }
-import ./resolution { Origin, Reading, Resolution, Survivor, definition_of, resolve }
+import ./resolution { Origin, Resolution, Survivor, definition_of, resolve }
 
 // Names a block of one function. Blocks are numbered from 0, in the order that they were added.
 pub data Block { index: u32 }

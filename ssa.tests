@@ -13,7 +13,7 @@ fn described() -> Builder<Text, Op> {
 }
 
 fn audit(built: Built<Text, Op>) {
-  built.audit(described().variables, built.function.verified_tables())
+  _ = built.audit(described().variables, built.function.verified_tables())
 }
 
 test "the audit finds a merge of one value, with or without itself" {
@@ -63,4 +63,14 @@ test "the audit finds a read that's given another variable's initial value" {
   expect built.audit(builder.variables, built.function.verified_tables()) fails :wrong_value(
     entry, wrong,
   )
+}
+
+test "the audit finds an initial value that no read calls for" {
+  var built = described().finish()
+  built.function.initial_values.push(InitialValue {
+    value: built.function.new_value(),
+    variable: "x",
+  })
+
+  expect audit(built) fails :wrong_initial_values
 }

@@ -24,6 +24,7 @@ fn Built.trace<V: Key + Owned, I: Instruction>(
 ) fails Flaw {
   proved require @function.has_tables(tables)
   claim if succeeds { @is_traced(tables, variable, accesses, tracer.expected) }
+  claim if succeeds { has_last_writes(tracer.written, accesses) }
 
   @check_reads(tables.scopes, accesses, edit tracer.written, edit tracer.expected)
 

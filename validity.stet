@@ -98,15 +98,28 @@ pub spec fn has_run(path: [Block], done: Int, definition: Definition) -> Bool {
   }
 }
 
-pub spec fn Function.is_path(self, path: [Block]) -> Bool {
+pub spec fn Function.is_path(self, path: [Block]) -> Bool { is_path_among(@blocks, path) }
+
+pub spec fn is_path_among<V: Owned, I: Instruction>(
+  blocks: [BasicBlock<V, I>],
+  path: [Block],
+) -> Bool {
   path.size > 0
     and path[0] == entry
-    and every step in 1..path.size { @has_jump(path[step - 1], path[step].index) }
+    and every step in 1..path.size { has_jump_among(blocks, path[step - 1], path[step].index) }
 }
 
 pub spec fn Function.has_jump(self, source: Block, target: Int) -> Bool {
-  source.index < @blocks.size
-    and any successor in @blocks[source.index].successors { successor.index == target }
+  has_jump_among(@blocks, source, target)
+}
+
+pub spec fn has_jump_among<V: Owned, I: Instruction>(
+  blocks: [BasicBlock<V, I>],
+  source: Block,
+  target: Int,
+) -> Bool {
+  source.index < blocks.size
+    and any successor in blocks[source.index].successors { successor.index == target }
 }
 
 pub spec fn Function.value_at(self, definition: Definition) -> Value? {
