@@ -194,18 +194,14 @@ pub fn Builder.read(edit self, block: Block, variable: V) -> Value {
 // Seals the blocks that aren't sealed yet, and returns the function, which has been verified. A
 // Violation means that your `operands` and `rewrite_operands` disagree.
 pub fn Builder.finish(take self) -> Built<V, I> fails Uninitialised<V> | OutOfScope | Violation {
+  claim if succeeds { result.is_right_for(old self) }
   claim if succeeds {
-    result.function.is_valid()
-      and result.uninitialised_reads.is_empty()
-      and result.function.initial_values.is_empty()
+    result.uninitialised_reads.is_empty() and result.function.initial_values.is_empty()
   }
 
-  claim if succeeds {
-    result.keeps_blocks(old @blocks) and result.resolves_statements_to_themselves()
+  claim if fails Uninitialised(mistake) {
+    not mistake.reads.is_empty() and are_exact_reports(mistake.reads, old @blocks, old @variables)
   }
-
-  claim if succeeds { result.gives_what_variables_hold(old @variables) }
-  claim if succeeds { result.function.has_no_merge_of_one_value() }
 
   built = @finish_allowing_uninitialised()
   if not built.uninitialised_reads.is_empty() {
@@ -219,22 +215,9 @@ pub fn Builder.finish(take self) -> Built<V, I> fails Uninitialised<V> | OutOfSc
 // that doesn't write it, a read gives the variable's InitialValue.
 pub fn Builder.finish_allowing_uninitialised(take self) -> Built<V, I>
     fails OutOfScope | Violation {
-  claim if succeeds { result.function.is_valid() }
-  claim if succeeds {
-    are_exact_reports(result.uninitialised_reads, result.function.blocks, old @variables)
-  }
+  claim if succeeds { result.is_right_for(old self) }
 
-  claim if succeeds {
-    result.uninitialised_reads.is_empty() == result.function.initial_values.is_empty()
-  }
-
-  claim if succeeds {
-    result.keeps_blocks(old @blocks) and result.resolves_statements_to_themselves()
-  }
-
-  claim if succeeds { result.gives_what_variables_hold(old @variables) }
-  claim if succeeds { result.function.has_no_merge_of_one_value() }
-
+  spec (described, variables) = (@blocks, @variables)
   for index in 0..@blocks.size {
     invariant identical(@blocks, old @blocks) and identical(@variables, old @variables)
 
@@ -256,6 +239,8 @@ pub fn Builder.finish_allowing_uninitialised(take self) -> Built<V, I>
     panic("the builder made a wrong function: {flaw}")
   }
 
+  proof keeps_paths(built, described)
+  proof keeps_reports(built, described, variables)
   built
 }
 

@@ -3,6 +3,21 @@
 
 part of ssa
 
+// All that's promised of either way of finishing.
+spec fn Built.is_right_for<V: Key + Copy + Owned, I: Instruction>(
+  self,
+  builder: Builder<V, I>,
+) -> Bool {
+  @function.is_valid()
+    and @keeps_blocks(builder.blocks)
+    and @has_paths_of(builder.blocks)
+    and @resolves_statements_to_themselves()
+    and @gives_what_variables_hold(builder.variables)
+    and are_exact_reports(@uninitialised_reads, builder.blocks, builder.variables)
+    and @uninitialised_reads.is_empty() == @function.initial_values.is_empty()
+    and @function.has_no_merge_of_one_value()
+}
+
 // Whether the function has the described blocks, apart from some that no path comes to.
 pub spec fn Built.keeps_blocks(self, described: [BasicBlock<V, I>]) -> Bool {
   @function.blocks.size == described.size
@@ -18,6 +33,17 @@ pub spec fn Built.keeps_blocks(self, described: [BasicBlock<V, I>]) -> Bool {
         }
       }
     }
+}
+
+// Whether the function has just the described paths, and none comes to a block listed as
+// unreachable.
+spec fn Built.has_paths_of(self, described: [BasicBlock<V, I>]) -> Bool {
+  every route: Route {
+    @function.is_path(route.path) == is_path_among(described, route.path)
+      and if is_path_among(described, route.path) {
+        not @unreachable_blocks.has(route.path[route.path.size - 1])
+      }
+  }
 }
 
 pub spec fn is_blank<V: Owned, I: Instruction>(block: BasicBlock<V, I>) -> Bool {

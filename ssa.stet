@@ -3,7 +3,7 @@
 pub module
 
 part assembly, audit, builder, promises, reporting, tracing, validity, verifier
-part proofs/reporting_lemmas, proofs/tracing_lemmas, proofs/verifier_lemmas
+part proofs/builder_lemmas, proofs/reporting_lemmas, proofs/tracing_lemmas, proofs/verifier_lemmas
 
 import ./block_tables { BlockMap, BlockSet }
 import ./dominance { Dominance, passes_dominators }

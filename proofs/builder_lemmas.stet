@@ -1,0 +1,46 @@
+// Carries facts about a finished function's paths over to the paths that were described.
+
+part of ssa
+
+proof fn keeps_path<V: Owned, I: Instruction>(
+  built: Built<V, I>,
+  described: [BasicBlock<V, I>],
+  path: [Block],
+) {
+  require built.keeps_blocks(described)
+  decreases path.size
+  claim built.function.is_path(path) == is_path_among(described, path)
+  claim if is_path_among(described, path) { not built.unreachable_blocks.has(path[path.size - 1]) }
+
+  if path.size > 1 { keeps_path(built, described, path[..path.size - 1]) }
+}
+
+proof fn keeps_paths<V: Owned, I: Instruction>(built: Built<V, I>, described: [BasicBlock<V, I>]) {
+  require built.keeps_blocks(described)
+  claim built.has_paths_of(described)
+
+  prove every route: Route {
+    built.function.is_path(route.path) == is_path_among(described, route.path)
+      and if is_path_among(described, route.path) {
+        not built.unreachable_blocks.has(route.path[route.path.size - 1])
+      }
+  } by {
+    keeps_path(built, described, route.path)
+  }
+}
+
+proof fn keeps_reports<V: Key + Owned, I: Instruction>(
+  built: Built<V, I>,
+  described: [BasicBlock<V, I>],
+  variables: Map<V, Variable>,
+) {
+  require built.has_paths_of(described)
+  require are_exact_reports(built.uninitialised_reads, built.function.blocks, variables)
+  claim are_exact_reports(built.uninitialised_reads, described, variables)
+
+  prove every each: Read<V> {
+    accesses = accesses_of(variables, each.variable)
+    can_arrive_unwritten(built.function.blocks, accesses, each.block)
+      == can_arrive_unwritten(described, accesses, each.block)
+  }
+}
