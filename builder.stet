@@ -16,6 +16,13 @@ pub type Builder<V: Key + Copy + Owned, I: Instruction> {
 }
   // The lookup knows of every block and every jump.
   claim @lookup.has_blocks(@blocks.size) and knows_jumps(@lookup.predecessors, @blocks)
+  claim every value: Value {
+    every block: Block {
+      if @has_use(value, block) { @has_noted(value, block) }
+    }
+  }
+  // A value never moves to another block.
+  claim every pub method { (old self).origins.is_prefix_of(@origins) }
   // No call undoes a seal or a jump, so what's refused once is refused from then on.
   claim every pub method {
     every block: Block {
@@ -138,7 +145,7 @@ pub fn Builder.jump(edit self, source: Block, target: Block) fails TooLate {
 // change the result. Sealing again does nothing.
 pub fn Builder.seal(edit self, block: Block) {
   claim @has_seal(block)
-  claim identical(@blocks, old @blocks) and identical(@variables, old @variables)
+  claim identical(self, Builder { ..old self, lookup: @lookup })
 
   @lookup.seal(block)
 }
@@ -159,8 +166,16 @@ pub fn Builder.append(edit self, block: Block, take instruction: I) -> Value {
   }
 
   claim identical(@variables, old @variables)
+  claim (old self).home_of(result) is none and @home_of(result) == block
 
-  for operand in instruction.operands() { @note_use(operand, block) }
+  operands = instruction.operands()
+  for at, operand in operands {
+    invariant identical(self, Builder { ..old self, distant_uses: @distant_uses })
+    invariant every done in 0..at { @has_noted(operands[done], block) }
+
+    @note_use(operand, block)
+  }
+
   value = @add_value(Origin { block })
   @blocks[block.index].statements.push(Statement { value, instruction })
   value
@@ -185,6 +200,7 @@ pub fn Builder.write(edit self, block: Block, variable: V, value: Value) fails T
 pub fn Builder.read(edit self, block: Block, variable: V) -> Value {
   claim identical(@blocks, old @blocks)
   claim adds_access(old @variables, @variables, variable, :read(block, result))
+  claim (old self).home_of(result) is none and @home_of(result) == block
 
   number = @note_access(variable, :read(block, @next_value()))
   source = @lookup.read(block, number)
@@ -194,7 +210,10 @@ pub fn Builder.read(edit self, block: Block, variable: V) -> Value {
 // Seals the blocks that aren't sealed yet, and returns the function, which has been verified. A
 // Violation means that your `operands` and `rewrite_operands` disagree.
 pub fn Builder.finish(take self) -> Built<V, I> fails Uninitialised<V> | OutOfScope | Violation {
-  claim if succeeds { result.is_right_for(old self) }
+  claim if succeeds {
+    result.is_right_for(old self) and (old self).keeps_values_in_scope()
+  }
+
   claim if succeeds {
     result.uninitialised_reads.is_empty() and result.function.initial_values.is_empty()
   }
@@ -215,11 +234,14 @@ pub fn Builder.finish(take self) -> Built<V, I> fails Uninitialised<V> | OutOfSc
 // that doesn't write it, a read gives the variable's InitialValue.
 pub fn Builder.finish_allowing_uninitialised(take self) -> Built<V, I>
     fails OutOfScope | Violation {
-  claim if succeeds { result.is_right_for(old self) }
+  claim if succeeds {
+    result.is_right_for(old self) and (old self).keeps_values_in_scope()
+  }
 
   spec (described, variables) = (@blocks, @variables)
   for index in 0..@blocks.size {
     invariant identical(@blocks, old @blocks) and identical(@variables, old @variables)
+    invariant @origins == old @origins
 
     @seal(Block { index: u32(index) })
   }
@@ -231,6 +253,8 @@ pub fn Builder.finish_allowing_uninitialised(take self) -> Built<V, I>
     }
   }
 
+  proof scope_check_suffices(self, dominance)
+  prove (old self).keeps_values_in_scope()
   var lookup = take @lookup
   resolution = resolve(edit lookup, @origins, dominance)
   var built = assemble(take @blocks, @variables.keys(), resolution, dominance)
@@ -263,6 +287,11 @@ spec fn knows_jumps<V: Owned, I: Instruction>(
   }
 }
 
+// Whether a use is in its value's own block, or else is kept to be judged at the end.
+spec fn Builder.has_noted(self, value: Value, block: Block) -> Bool {
+  @home_of(value) is some(home) and (home == block or @distant_uses.has((value, block)))
+}
+
 fn Builder.add_value(edit self, origin: Origin) -> Value {
   value = @next_value()
   @origins.push(origin)
@@ -279,6 +308,8 @@ fn Builder.note_use(edit self, value: Value, block: Block) {
 
 // Returns the variable's number.
 fn Builder.note_access(edit self, variable: V, access: Access) -> Size {
+  proved require if access is :write(block, value) { @has_noted(value, block) }
+
   edit known =
     @variables.get_or_insert_by(variable, () => Variable { number: @lookup.add_variable() })
   known.accesses.push(access)

@@ -18,6 +18,26 @@ spec fn Built.is_right_for<V: Key + Copy + Owned, I: Instruction>(
     and @function.has_no_merge_of_one_value()
 }
 
+// Whether every path to an operand or a write passes the block that its value came from.
+spec fn Builder.keeps_values_in_scope(self) -> Bool {
+  every route: Route {
+    every value: Value {
+      if is_path_among(@blocks, route.path) and @has_use(value, route.path[route.path.size - 1]) {
+        @home_of(value) is some(home) and route.path.has(home)
+      }
+    }
+  }
+}
+
+spec fn Builder.has_use(self, value: Value, block: Block) -> Bool {
+  (block.index < @blocks.size and any statement in @blocks[block.index].statements {
+    statement.instruction.operands().has(value)
+  }) or any variable: V { accesses_of(@variables, variable).has(:write(block, value)) }
+}
+
+// The block in which `append` or `read` returned a value.
+spec fn Builder.home_of(self, value: Value) -> Block? { (try @origins.get(value.index)).block }
+
 // Whether the function has the described blocks, apart from some that no path comes to.
 pub spec fn Built.keeps_blocks(self, described: [BasicBlock<V, I>]) -> Bool {
   @function.blocks.size == described.size

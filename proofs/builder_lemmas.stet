@@ -1,4 +1,4 @@
-// Carries facts about a finished function's paths over to the paths that were described.
+// Carries the results of the builder's checks over to the paths that were described.
 
 part of ssa
 
@@ -42,5 +42,37 @@ proof fn keeps_reports<V: Key + Owned, I: Instruction>(
     accesses = accesses_of(variables, each.variable)
     can_arrive_unwritten(built.function.blocks, accesses, each.block)
       == can_arrive_unwritten(described, accesses, each.block)
+  }
+}
+
+proof fn scope_check_suffices<V: Key + Copy + Owned, I: Instruction>(
+  builder: Builder<V, I>,
+  dominance: Dominance,
+) {
+  require dominance.fits(builder.lookup.predecessors)
+  require every use in builder.distant_uses {
+    builder.home_of(use.0) is some(home)
+      and (not dominance.has_position(use.1.index) or dominance.encloses(home.index, use.1.index))
+  }
+
+  claim builder.keeps_values_in_scope()
+
+  prove every route: Route {
+    every value: Value {
+      if is_path_among(builder.blocks, route.path)
+          and builder.has_use(value, route.path[route.path.size - 1]) {
+        builder.home_of(value) is some(home) and route.path.has(home)
+      }
+    }
+  } by {
+    if is_path_among(builder.blocks, route.path) and builder.home_of(value) is some(home) {
+      passes_dominators(
+        dominance,
+        builder.lookup.predecessors,
+        route.path,
+        route.path.size - 1,
+        home,
+      )
+    }
   }
 }
