@@ -115,6 +115,10 @@ fn expect_exact_reports(program: Program, outcome: Outcome) {
 
   expect outcome.built.uninitialised_reads == expected.sorted_by(each => each.value.index)
   expect outcome.built.unreachable_blocks == unreachable
+
+  // Each reported variable has one initial value, and no other variable has any.
+  expect outcome.built.function.initial_values.map(each => each.variable).sorted()
+    == Set.of(expected.map(each => each.variable)).keys().sorted()
 }
 
 // Each merge can receive at least two other values, and no group takes in only one from outside.
