@@ -28,8 +28,6 @@ fn Function.add_survivors<V: Copy + Owned, I: Instruction>(
   claim differ_only_in_merges(@blocks, old @blocks)
 
   for survivor in take survivors {
-    invariant differ_only_in_merges(@blocks, old @blocks)
-
     Survivor { value, block, variable, inputs } = take survivor
     if block == entry {
       @initial_values.push(InitialValue { value, variable: variables[variable] })
@@ -70,21 +68,6 @@ fn rewrite_blocks<V: Owned, I: Instruction>(
 
   var unreachable_blocks = List<Block>()
   for index in 0..blocks.size {
-    invariant blocks.size == old blocks.size
-    invariant every other in index..blocks.size { identical(blocks[other], (old blocks)[other]) }
-    invariant every other in 0..index {
-      if dominance.has_position(other) {
-        is_rewritten(blocks[other], (old blocks)[other], definitions)
-      } else {
-        is_blank(blocks[other])
-      }
-    }
-
-    invariant every other: Block {
-      unreachable_blocks.has(other)
-        == (other.index < index and not dominance.has_position(other.index))
-    }
-
     here = Block { index: u32(index) }
     if dominance.is_reachable(here) {
       rewrite(edit blocks[index], definitions)

@@ -61,8 +61,6 @@ fn check_is_needed<V: Owned>(merge: Merge<V>) fails Flaw {
 
   var first: Value? = none
   for _, input in merge.inputs {
-    invariant if first is some(seen) { seen != merge.value and has_input(merge, seen) }
-
     if input == merge.value { continue }
     if first is some(other) and other != input { return }
     first = input

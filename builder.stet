@@ -170,7 +170,6 @@ pub fn Builder.append(edit self, block: Block, take instruction: I) -> Value {
 
   operands = instruction.operands()
   for at, operand in operands {
-    invariant identical(self, Builder { ..old self, distant_uses: @distant_uses })
     invariant every done in 0..at { @has_noted(operands[done], block) }
 
     @note_use(operand, block)
@@ -239,12 +238,7 @@ pub fn Builder.finish_allowing_uninitialised(take self) -> Built<V, I>
   }
 
   spec (described, variables) = (@blocks, @variables)
-  for index in 0..@blocks.size {
-    invariant identical(@blocks, old @blocks) and identical(@variables, old @variables)
-    invariant @origins == old @origins
-
-    @seal(Block { index: u32(index) })
-  }
+  for index in 0..@blocks.size { @seal(Block { index: u32(index) }) }
 
   dominance = Dominance.of(@lookup.predecessors)
   for (value, block) in @distant_uses {

@@ -64,13 +64,7 @@ fn list_onward_jumps(predecessors: [List<Block>], tracer: Tracer, edit onward: [
   claim lists_jumps_into(onward, predecessors, tracer, tracer.expected.keys.members)
 
   marked = tracer.expected.keys.members
-  for at, block in marked {
-    invariant every done in marked[..at] {
-      done.index < onward.size and onward[done.index].size == 0
-    }
-
-    onward[block.index].clear()
-  }
+  for block in marked { onward[block.index].clear() }
 
   for at, target in marked {
     invariant lists_jumps_into(onward, predecessors, tracer, marked[..at])
@@ -111,7 +105,6 @@ fn Function.spread(
   unwritten.add(entry)
   var done = 0
   while unwritten.members.get(done) is some(source) {
-    invariant 0 <= done <= unwritten.members.size and unwritten.members.has(entry)
     invariant every block in unwritten.members {
       tracer.expected.keys.members.has(block) and can_arrive_unwritten(@blocks, accesses, block)
     }
@@ -123,9 +116,6 @@ fn Function.spread(
     spec before = unwritten.members
     for at, target in onward[source.index] {
       invariant before.is_prefix_of(unwritten.members)
-      invariant every block in unwritten.members {
-        tracer.expected.keys.members.has(block) and can_arrive_unwritten(@blocks, accesses, block)
-      }
 
       invariant every added in 0..at { unwritten.members.has(onward[source.index][added]) }
 
@@ -159,14 +149,6 @@ fn add_reports<V: Key + Copy + Owned>(
   for at, access in accesses {
     invariant every block: Block {
       writers.members.has(block) == (last_write(accesses[..at], block) is not none)
-    }
-
-    invariant every each: Read<V> {
-      reports.has(each)
-        == ((old reports).has(each)
-          or (each.variable == variable
-            and unwritten.members.has(each.block)
-            and any done in 0..at { is_early_read(accesses, done, each.block, each.value) }))
     }
 
     match access {

@@ -31,7 +31,7 @@ fn Built.trace<V: Key + Owned, I: Instruction>(
   spec at_reads = tracer.expected
   var done = 0
   while tracer.expected.keys.members.get(done) is some(block) {
-    invariant 0 <= done <= tracer.expected.keys.members.size
+    // An expectation is never changed or dropped, so a check that has passed stays good.
     invariant extends(tracer.expected, at_reads)
     invariant every at in 0..done {
       @is_carried_back(
@@ -64,8 +64,8 @@ fn Built.check_reads(
   written.clear()
   expected.clear()
   for at, access in accesses {
+    // A read sees only the writes that were made before it.
     invariant has_last_writes(written, accesses[..at])
-    invariant every done in 0..at { @is_accounted_for(scopes, accesses, done, expected) }
 
     match access {
       :write(block, value) => written.put(block, value)
@@ -106,7 +106,6 @@ fn Built.carry_back<V: Key + Owned, I: Instruction>(
   }
 
   for at, source in tables.predecessors[block.index] {
-    invariant extends(expected, old expected)
     invariant every done in 0..at {
       from = tables.predecessors[block.index][done]
       @function.passed(from, block, definition, value) is some(input)

@@ -134,10 +134,6 @@ pub fn Function.definitions(self) -> List<Definition?> fails Violation {
         is_listed(definitions, merge.value, :merge(here, done))
       }
 
-      invariant every done in 0..at {
-        is_listed(definitions, block.statements[done].value, :statement(here, done))
-      }
-
       define(edit definitions, statement.value, :statement(here, at))
     }
   }

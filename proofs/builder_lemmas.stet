@@ -37,12 +37,6 @@ proof fn keeps_reports<V: Key + Owned, I: Instruction>(
   require built.has_paths_of(described)
   require are_exact_reports(built.uninitialised_reads, built.function.blocks, variables)
   claim are_exact_reports(built.uninitialised_reads, described, variables)
-
-  prove every each: Read<V> {
-    accesses = accesses_of(variables, each.variable)
-    can_arrive_unwritten(built.function.blocks, accesses, each.block)
-      == can_arrive_unwritten(described, accesses, each.block)
-  }
 }
 
 proof fn scope_check_suffices<V: Key + Copy + Owned, I: Instruction>(

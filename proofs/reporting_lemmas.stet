@@ -140,7 +140,6 @@ proof fn search_suffices<V: Key + Owned, I: Instruction>(
         route.path.size - 1,
         entry,
       )
-      prove built.is_accounted_for(tables.scopes, accesses, at, tracer.expected)
       path_is_found(built, tables, variable, accesses, tracer, found, route.path, block)
     }
   }

@@ -105,7 +105,6 @@ proof fn expectation_is_met<V: Key + Owned, I: Instruction>(
     if tables.scopes.definitions[value.index] is some(definition) {
       content_by_definition(built.function, tables.scopes.definitions, path, value, definition)
       if path.size > 1 {
-        prove built.function.is_path(before)
         prove tables.predecessors[block.index].has(before[before.size - 1])
         expectation_is_met(built, tables, variable, accesses, expected, before)
       }
@@ -167,7 +166,6 @@ proof fn tracing_suffices<V: Key + Owned, I: Instruction>(
         and accesses[at] is :read(block, value)
         and block == path[path.size - 1] {
       passes_dominators(tables.scopes.dominance, tables.predecessors, path, path.size - 1, entry)
-      prove built.is_accounted_for(tables.scopes, accesses, at, expected)
       expectation_is_met(built, tables, variable, accesses, expected, path)
       if resolved(built.definitions, value) is some(definition) {
         allowed_is_defined(built.function, tables, path, whole_block, definition)
