@@ -1,5 +1,5 @@
-// Checks a finished function against the builder's promises. It relies on nothing that the lookup
-// or the resolution worked out, so those can be changed without touching a proof.
+// Checks a finished function against the builder's promises. It trusts none of the merges or
+// definitions that were worked out, so the way to find those can change without touching a proof.
 
 part of ssa
 

@@ -16,6 +16,7 @@ pub type Builder<V: Key + Copy + Owned, I: Instruction> {
 }
   // The lookup knows of every block and every jump.
   claim @lookup.has_blocks(@blocks.size) and knows_jumps(@lookup.predecessors, @blocks)
+  // No use of a value escapes the check of its scope.
   claim every value: Value {
     every block: Block {
       if @has_use(value, block) { @has_noted(value, block) }
@@ -249,10 +250,11 @@ pub fn Builder.finish_allowing_uninitialised(take self) -> Built<V, I>
 
   proof scope_check_suffices(self, dominance)
   prove (old self).keeps_values_in_scope()
+  prove fits_blocks(dominance, described)
   var lookup = take @lookup
   resolution = resolve(edit lookup, @origins, dominance)
   var built = assemble(take @blocks, @variables.keys(), resolution, dominance)
-  tables = built.function.verified_tables()
+  tables = built.function.verified_tables(dominance)
   built.uninitialised_reads = built.audit(@variables, tables) catch flaw {
     panic("the builder made a wrong function: {flaw}")
   }

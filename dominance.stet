@@ -109,19 +109,22 @@ spec fn is_subtree(parents: [Size], ends: [Size], root: Int, end: Int) -> Bool {
 
 // Whether this is right about the entry, and stays right across each jump.
 pub spec fn Dominance.fits(self, predecessors: [List<Block>]) -> Bool {
-  @positions.size == predecessors.size
-    and predecessors.size > 0
+  @fits_entry(predecessors.size) and every target, sources in predecessors {
+    every source in sources { @allows_jump(source.index, target) }
+  }
+}
+
+pub spec fn Dominance.fits_entry(self, block_count: Int) -> Bool {
+  @positions.size == block_count
+    and block_count > 0
     and @positions[0] == 0
-    and (every block, position in @positions {
+    and every block, position in @positions {
       if position == 0 { block == 0 }
-    })
-    and every target, sources in predecessors {
-      every source in sources { @allows_jump(source.index, target) }
     }
 }
 
 // A jump from a reachable block has a reachable target, whose other dominators dominate its source.
-spec fn Dominance.allows_jump(self, source: Int, target: Int) -> Bool {
+pub spec fn Dominance.allows_jump(self, source: Int, target: Int) -> Bool {
   if @has_position(source) {
     @has_position(target) and every other in 0..@positions.size {
       if other != target and @encloses(other, target) { @encloses(other, source) }

@@ -51,7 +51,9 @@ pub fn Function.verify(self) fails Violation {
 // What the verifier works out about a function.
 type Tables { predecessors: List<List<Block>>, scopes: Scopes }
 
-fn Function.verified_tables(self) -> Tables fails Violation {
+// Working out the dominance is the slow part, so a caller that already has it can pass it in.
+fn Function.verified_tables(self, take known: Dominance? = none) -> Tables fails Violation {
+  proved require if known is some(dominance) { fits_blocks(dominance, @blocks) }
   claim if succeeds { @is_valid() and @has_tables(result) }
 
   first = @blocks.first() else fail :no_entry
@@ -60,7 +62,8 @@ fn Function.verified_tables(self) -> Tables fails Violation {
   predecessors = @predecessors()
   if predecessors[entry.index].first() is some(source) { fail :jump_to_entry(source) }
 
-  scopes = Scopes { definitions: @definitions(), dominance: Dominance.of(predecessors) }
+  scopes = Scopes { definitions: @definitions(), dominance: known else Dominance.of(predecessors) }
+  prove scopes.dominance.fits(predecessors)
   for index, block in @blocks {
     check_inputs_match(block.merges, predecessors[index])
     scopes.check_merges(block.merges)

@@ -69,6 +69,20 @@ spec fn is_checked<V: Owned, I: Instruction>(
     and scopes.allows_statements(index, block.statements)
 }
 
+// Like `Dominance.fits`, but it goes by the blocks' successors.
+spec fn fits_blocks<V: Owned, I: Instruction>(
+  dominance: Dominance,
+  blocks: [BasicBlock<V, I>],
+) -> Bool {
+  dominance.fits_entry(blocks.size) and every source: Block {
+    if source.index < blocks.size {
+      every target in blocks[source.index].successors {
+        dominance.allows_jump(source.index, target.index)
+      }
+    }
+  }
+}
+
 // Whether the verifier's tables describe this function.
 spec fn Function.has_tables(self, tables: Tables) -> Bool {
   @has_plain_entry()
