@@ -66,9 +66,7 @@ fn list_onward_jumps(predecessors: [List<Block>], tracer: Tracer, edit onward: [
   marked = tracer.expected.keys.members
   for block in marked { onward[block.index].clear() }
 
-  for at, target in marked {
-    invariant lists_jumps_into(onward, predecessors, tracer, marked[..at])
-
+  for target in marked {
     spec before = onward
     for done, source in predecessors[target.index] {
       invariant every from in marked {
@@ -113,10 +111,7 @@ fn Function.spread(
       every target in onward[unwritten.members[at].index] { unwritten.members.has(target) }
     }
 
-    spec before = unwritten.members
     for at, target in onward[source.index] {
-      invariant before.is_prefix_of(unwritten.members)
-
       invariant every added in 0..at { unwritten.members.has(onward[source.index][added]) }
 
       proof arrives_by_jump(@blocks, accesses, source, target)
