@@ -15,13 +15,18 @@
 3. Sealing early or late makes no difference to the result.
 4. No merge of just one value survives.
 5. Code that can't run has no effect on code that can: it causes no merge and no report.
-6. The verifier accepts a function only if each value is defined once, every path to a use passes
-   its definition, and each merge has one input for each predecessor. It accepts what the builder
-   makes.
+6. The verifier accepts a function only if each value is defined once and is below `value_count`,
+   every path to a use passes its definition, and each merge has one input for each predecessor. It
+   accepts what the builder makes.
 7. A call that would make an earlier answer wrong is refused, and changes nothing.
+8. A finished function has every described jump and statement that can run, in order.
+9. Finishing fails with `OutOfScope` exactly when some path reaches a use of a value without passing
+   the block that it came from.
+10. A variable gets an initial value exactly when one of its reads is uninitialised.
 
 ## Other rules
 - Sealing a block again does nothing.
+- `OutOfScope` names the first such use that was made. It's given ahead of `Uninitialised`.
 - A block can still take instructions and reads after its first jump. They come before its jumps.
 - A block's successors keep their order and any repeats. A merge has one input for each distinct
   predecessor.
