@@ -39,6 +39,16 @@ test "a loop merges the variable that it changes, and no other" {
     """
 }
 
+test "an operand of the result resolves to itself, even if it's a merge or an initial value" {
+  var builder = with_blocks(3)
+  _ = assign(edit builder, b(1), "x")
+  connect(edit builder, [(0, 1), (0, 2), (1, 2)])
+  _ = builder.append(b(2), Op { arguments: [builder.read(b(2), each("x", "never written"))] })
+  built = builder.finish_allowing_uninitialised()
+  operand = built.function.blocks[2].statements[0].instruction.arguments[0]
+  expect built.resolve(operand) == operand
+}
+
 test "two ways into one loop leave no group of merges" {
   var builder = with_blocks(3)
   value = assign(edit builder, entry, "x")
