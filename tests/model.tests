@@ -1,7 +1,7 @@
 // Checks the rules in NOTES.md against plain models, which share no code with the package.
 import random { Rng }
-import ssa { Function, OutOfScope, Value }
-import ./helpers { Op, b }
+import ssa { Function, OutOfScope, Statement, Value }
+import ./helpers { Op, b, v }
 import ./programs { Outcome, Piece, Place, Program, Sealing, Step, random_program }
 
 // A program and its SSA form, run side by side. Each computation gives a number that's never been
@@ -218,6 +218,20 @@ test "random programs keep the rules, in any order of description" (seed: u64, s
     for _ in 0..10 { run_random_path(program, outcome, edit rng) }
     expect_exact_reports(program, outcome)
     expect_no_needless_merge(outcome.built.function)
+  }
+}
+
+test "each definition resolves to itself, whoever made it" (seed: u64, sealing: Sealing) {
+  var rng = random.new(seed)
+  (program, turns) = draw(edit rng)
+  var built = program.build(turns, sealing, edit rng).built
+  for _ in 0..rng.below(3) {
+    added = Statement { value: built.function.new_value(), instruction: Op {} }
+    built.function.blocks[0].statements.push(added)
+  }
+
+  for index, definition in built.function.definitions() {
+    if definition is not none { expect built.resolve(v(index)) == v(index) }
   }
 }
 
