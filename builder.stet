@@ -85,16 +85,18 @@ pub type Built<V: Owned, I: Instruction> {
   pub readonly uninitialised_reads: List<Read<V>>,
   // These are left empty in the function, with no jumps to or from them.
   pub readonly unreachable_blocks: List<Block>,
+  // It covers the values that the builder returned. All the later ones are definitions themselves.
   definitions: List<Value?>,
 }
 
-// Returns the definition that a read stands for, and an instruction's value unchanged. It's none if
-// the read or the instruction was in an unreachable block.
+// Returns the definition that a read stands for, and any other value of the function unchanged.
+// It's none for a read or an instruction that was in an unreachable block.
 pub fn Built.resolve(self, value: Value) -> Value? {
-  require value.index < @definitions.size
+  // The user may have renumbered the function, and lowered its count.
+  require value.index < @function.value_count or value.index < @definitions.size
   claim result == resolved(@definitions, value)
 
-  @definitions[value.index]
+  if value.index < @definitions.size { @definitions[value.index] } else { value }
 }
 
 // Starts with just the block `entry`, which is sealed.

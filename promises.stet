@@ -96,7 +96,7 @@ pub spec fn is_resolved<I: Instruction>(
 
 // What `Built.resolve` returns.
 pub spec fn resolved(definitions: [Value?], value: Value) -> Value? {
-  try definitions.get(value.index)
+  if value.index < definitions.size { definitions[value.index] } else { value }
 }
 
 pub spec fn Built.resolves_statements_to_themselves(self) -> Bool {

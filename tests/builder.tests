@@ -1,4 +1,6 @@
+import sim
 import ssa { BasicBlock, Builder, Instruction, OutOfScope, Value, entry }
+import tasks
 import ./helpers { Op, assign, b, connect, merge_count, with_blocks }
 
 test "a read gives the latest write before it" {
@@ -47,6 +49,19 @@ test "an operand of the result resolves to itself, even if it's a merge or an in
   built = builder.finish_allowing_uninitialised()
   operand = built.function.blocks[2].statements[0].instruction.arguments[0]
   expect built.resolve(operand) == operand
+}
+
+test "a read still resolves after the function is replaced, but an unknown value doesn't" {
+  var builder = with_blocks(1)
+  value = assign(edit builder, entry, "x")
+  x = builder.read(entry, "x")
+  var built = builder.finish()
+  built.function = with_blocks(1).finish().function
+  expect built.resolve(x) == value
+
+  unknown = Value { index: x.index + 1 }
+  sim.allow_panics(1)
+  expect tasks.isolated(() => built.resolve(unknown)) fails tasks.StopReport { .. }
 }
 
 test "two ways into one loop leave no group of merges" {
