@@ -31,6 +31,10 @@ pub type Builder<V: Key + Copy + Owned, I: Instruction> {
         and (if (old self).has_jump_from(block) { @has_jump_from(block) })
     }
   }
+  // No block is sealed behind the user's back, which would have a good jump refused.
+  claim every pub method except [seal] {
+    every block: Block { @has_seal(block) == (old self).has_seal(block) }
+  }
 
 type Variable {
   // Its name in the lookup, which is also its position among the builder's variables.
@@ -147,7 +151,10 @@ pub fn Builder.jump(edit self, source: Block, target: Block) fails TooLate {
 // Declares that all the jumps to a block have been made. Sealing early saves some work, and doesn't
 // change the result. Sealing again does nothing.
 pub fn Builder.seal(edit self, block: Block) {
-  claim @has_seal(block)
+  claim every other: Block {
+    @has_seal(other) == (other == block or (old self).has_seal(other))
+  }
+
   claim identical(self, Builder { ..old self, lookup: @lookup })
 
   @lookup.seal(block)
