@@ -7,6 +7,17 @@
 - **May redundant groups of merges be removed?** The spec lets irreducible flow leave them. Copies
   can also make one in reducible flow, as when a loop swaps two equal variables, and the spec doesn't
   allow for that. So every such group is removed, whatever the flow.
+- **May a block be written to after its first jump?** It's refused, as in the paper, even if nothing
+  has been read yet. So a decompiler that knows its flow first has to hold each block's jumps back.
+  Allowing it would mean putting off the lookups until the end, which is no longer on the fly.
+- **May anything jump to the entry?** It's refused, so code that starts with a loop needs a block in
+  front of it. The alternative is for the builder to add that block itself.
+- **How large may a function be?** The spec gives no size, and Braun's method needs memory for each
+  block that a variable is live in: 4.6 GB for 8,000 variables across 8,000 `if`s, though no merge is
+  needed. Avoiding that takes another method, such as dominance frontiers, and another audit.
+- **Should the verifier cope with sparse value numbers?** Its table has a place for each number below
+  `value_count`, so a one-block function whose values are numbered by address (0x8048000) takes 2.1 GB.
+  A Map would cure that, but would slow every `finish` and change what `definitions()` returns.
 
 ## Rules that must always hold
 1. Along any path from the entry, a read gives the value that an ordinary variable would hold.
