@@ -1,23 +1,7 @@
 # Notes
 
 ## Open questions about the spec
-- **Is a copy of an uninitialised value reported again?** After `y = x`, where x was never written,
-  the read of x is reported and a later read of y isn't, since y was written. It resolves to x's
-  initial value. So one mistake gives one report.
-- **May redundant groups of merges be removed?** The spec lets irreducible flow leave them. Copies
-  can also make one in reducible flow, as when a loop swaps two equal variables, and the spec doesn't
-  allow for that. So every such group is removed, whatever the flow.
-- **May a block be written to after its first jump?** It's refused, as in the paper, even if nothing
-  has been read yet. So a decompiler that knows its flow first has to hold each block's jumps back.
-  Allowing it would mean putting off the lookups until the end, which is no longer on the fly.
-- **May anything jump to the entry?** It's refused, so code that starts with a loop needs a block in
-  front of it. The alternative is for the builder to add that block itself.
-- **How large may a function be?** The spec gives no size, and Braun's method needs memory for each
-  block that a variable is live in: 4.6 GB for 8,000 variables across 8,000 `if`s, though no merge is
-  needed. Avoiding that takes another method, such as dominance frontiers, and another audit.
-- **Should the verifier cope with sparse value numbers?** Its table has a place for each number below
-  `value_count`, so a one-block function whose values are numbered by address (0x8048000) takes 2.1 GB.
-  A Map would cure that, but would slow every `finish` and change what `definitions()` returns.
+There are none.
 
 ## Rules that must always hold
 1. Along any path from the entry, a read gives the value that an ordinary variable would hold.
@@ -34,8 +18,16 @@
 9. Finishing fails with `OutOfScope` exactly when some path reaches a use of a value without passing
    the block that it came from.
 10. A variable gets an initial value exactly when one of its reads is uninitialised.
+11. Along any path from the entry, a function that's converted to slots runs the same instructions in
+    the same order, and each gets the same values as before.
+12. Code that can't run causes no slot, copy or new block.
 
 ## Other rules
+- A copy of an uninitialised value isn't reported again. After `y = x`, where x was never written,
+  the read of x is reported, and a later read of y resolves to x's initial value with no report.
+- Redundant groups of merges are always removed, whether the flow is reducible or not.
+- A write after a block's first jump is refused, even if nothing has been read yet.
+- A jump to the entry is refused, so code that starts with a loop needs a block in front of it.
 - Sealing a block again does nothing.
 - `OutOfScope` names the first such use that was made. It's given ahead of `Uninitialised`.
 - A block can still take instructions and reads after its first jump. They come before its jumps.
@@ -46,3 +38,29 @@
   all the values that the builder returned.
 - A merge names the variable that it was made for. Variables that were copied from it may share it.
 - To the verifier, a block that can't be reached may use any value that's defined somewhere.
+
+## Rules of the conversion to slots
+- It takes any function that the verifier accepts. Any other fails with the verifier's violation.
+- Slots are numbered from 0 with no gaps. Blocks keep their numbers, and their instructions in order.
+- A block that can't be reached is left empty, with no jumps, and its values get no slots.
+- A merge is kept only if an instruction that can run uses it, directly or through other merges. An
+  input for a block that can't be reached is no use. A merge that isn't kept has no slot or copies.
+- Every instruction that can run and every initial value has a slot, even if nothing uses it.
+- A kept merge and an input have different slots only if a value in one of the two is still needed
+  just after a value in the other is defined. A value is needed wherever a path leads on to a use of
+  it without defining it again. A merge uses an input only on that input's jump. A block's merges are
+  defined together, as are the initial values.
+- Values that no kept merges connect never share a slot.
+- A jump gets one copy for each kept merge whose input is in another slot, and at most one more for
+  each cycle among them. One spare slot, the last, serves all the cycles, and is there only if used.
+- If a jump's source has exactly one jump, the copies follow its instructions. Otherwise they go in a
+  new block that jumps to the target, and takes its place among the source's successors. Repeated
+  jumps from one source to one target share that block, and a jump without copies gets none.
+- New blocks are numbered after the old ones, by source and then by position among its successors.
+
+## Limits
+- Building needs memory for each block that a variable is live in: 4.6 GB for 8,000 variables across
+  8,000 `if`s, though no merge is needed.
+- The verifier takes 16 bytes for each number below `value_count`, used or not: 2.1 GB for a
+  one-block function whose values are numbered by address (0x8048000).
+- A function of 100,000 blocks and 50 variables, or a merge of 100,000 inputs, converts in seconds.
