@@ -2,7 +2,7 @@
 
 pub module
 
-part assembly, audit, builder, promises, reporting, tracing, validity, verifier
+part assembly, audit, builder, promises, reporting, slots, tracing, validity, verifier
 part proofs/builder_lemmas, proofs/reporting_lemmas, proofs/tracing_lemmas, proofs/verifier_lemmas
 
 import ./block_tables { BlockMap, BlockSet }
