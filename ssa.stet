@@ -2,11 +2,14 @@
 
 pub module
 
-part assembly, audit, builder, promises, reporting, slots, tracing, validity, verifier
+part assembly, audit, builder, promises, reporting, tracing, validity, verifier
+part conversion, slots
 part proofs/builder_lemmas, proofs/reporting_lemmas, proofs/tracing_lemmas, proofs/verifier_lemmas
 
 import ./block_tables { BlockMap, BlockSet }
+import ./copies { in_sequence }
 import ./dominance { Dominance, passes_dominators }
+import ./liveness { Liveness }
 import ./lookup { Lookup }
 import ./resolution { Origin, Resolution, Survivor, definition_of, resolve }
 
@@ -89,10 +92,13 @@ pub fn Function.listing<V: Owned + Shown, I: Instruction + Shown>(self) -> Text 
 
     for statement in block.statements { out.add("  {statement.value} = {statement.instruction}\n") }
 
-    if not block.successors.is_empty() {
-      out.add("  -> {block.successors.map(target => "{target}").join(", ")}\n")
-    }
+    out.add(jumps_line(block.successors))
   }
 
   out
+}
+
+fn jumps_line(successors: [Block]) -> Text {
+  if successors.is_empty() { return "" }
+  "  -> {successors.map(target => "{target}").join(", ")}\n"
 }

@@ -77,6 +77,15 @@ fn Sketch.function(self, choose: fn(Int, Point) -> Int) -> Function<Text, Op> {
   }
 }
 
+pub fn random_valid_function(edit rng: Rng) -> Function<Text, Op> {
+  sketch = random_sketch(edit rng)
+  values = List.filled_by(sketch.points.size, value => value)
+  sketch.function((_, point) => {
+    choices = values.filter(value => sketch.is_ready(value, point))
+    rng.choice(choices) else panic("the initial value is always ready")
+  })
+}
+
 test "a drawn function is refused just for an operand that isn't ready" (seed: u64) {
   var rng = random.new(seed)
   for _ in 0..20 {

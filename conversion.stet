@@ -1,0 +1,126 @@
+// Turns a function's merges into copies between slots.
+
+part of ssa
+
+// Returns a function with no merges that does the same, or fails as `verify` would.
+pub fn Function.into_slots(take self) -> SlotFunction<V, I> fails Violation {
+  tables = @verified_tables()
+  plan = @plan(tables)
+  lay_out(self, plan, tables.scopes.dominance)
+}
+
+// Says where each value is kept, and what has to be copied.
+type Plan {
+  slot_count: u32 = 0,
+  slots: Map<Value, Slot> = Map(),
+  // By the jump's source and target. A jump that needs none is left out.
+  copies: Map<(Block, Block), List<SlotCopy>> = Map(),
+}
+
+fn Function.plan(self, tables: Tables) -> Plan {
+  dominance = tables.scopes.dominance
+  liveness = Liveness.of(self, tables.predecessors, tables.scopes.definitions, dominance)
+  var plan = Plan {}
+  for initial in @initial_values { plan.give_slot(initial.value) }
+
+  for index, block in @blocks {
+    if not dominance.is_reachable(Block { index: u32(index) }) { continue }
+    for merge in block.merges {
+      if liveness.is_kept(merge.value) { plan.give_slot(merge.value) }
+    }
+
+    for statement in block.statements { plan.give_slot(statement.value) }
+  }
+
+  plan.add_copies(@blocks, liveness.predecessors)
+  plan
+}
+
+fn Plan.give_slot(edit self, value: Value) {
+  @slots[value] = Slot { index: @slot_count }
+  @slot_count += 1
+}
+
+// Call this once the values have their slots, since the spare slot comes after those.
+fn Plan.add_copies<V: Owned, I: Instruction>(
+  edit self,
+  blocks: [BasicBlock<V, I>],
+  predecessors: [List<Block>],
+) {
+  spare = Slot { index: @slot_count }
+  for index, block in blocks {
+    for source in predecessors[index] {
+      var sources = Map<Slot, Slot>()
+      for merge in block.merges {
+        if @slots.get(merge.value) is some(slot) { sources[slot] = @slots[merge.inputs[source]] }
+      }
+
+      copies = in_sequence(sources, spare)
+      if copies.any(each => each.to == spare) { @slot_count = spare.index + 1 }
+      if not copies.is_empty() { @copies[(source, Block { index: u32(index) })] = copies }
+    }
+  }
+}
+
+fn lay_out<V: Owned, I: Instruction>(
+  take function: Function<V, I>,
+  take plan: Plan,
+  dominance: Dominance,
+) -> SlotFunction<V, I> {
+  var initial_slots = List<InitialSlot<V>>()
+  for initial in take function.initial_values {
+    initial_slots.push(InitialSlot { slot: plan.slots[initial.value], variable: initial.variable })
+  }
+
+  var blocks = List.filled_by(function.blocks.size, _ => SlotBlock<I> {})
+  for index, block in take function.blocks {
+    source = Block { index: u32(index) }
+    if not dominance.is_reachable(source) { continue }
+
+    var steps = plan.steps_for(take block.statements), successors = take block.successors
+    if successors is [target] {
+      steps.append(plan.copy_steps<I>(source, target))
+    } else {
+      plan.divert(source, edit successors, edit blocks)
+    }
+
+    blocks[index] = SlotBlock { steps, successors }
+  }
+
+  SlotFunction { slot_count: plan.slot_count, slots: plan.slots, initial_slots, blocks }
+}
+
+fn Plan.steps_for<I: Instruction>(self, take statements: List<Statement<I>>) -> List<SlotStep<I>> {
+  var steps = List<SlotStep<I>>()
+  for statement in take statements {
+    var instruction = take statement.instruction
+    instruction.rewrite_operands(operand => @slots[operand])
+    steps.push(:run(@slots[statement.value], instruction))
+  }
+
+  steps
+}
+
+fn Plan.copy_steps<I: Instruction>(self, source: Block, target: Block) -> List<SlotStep<I>> {
+  copies = @copies.get((source, target)) else return []
+  copies.map(each => SlotStep<I>.copy(each))
+}
+
+// Sends each jump that has copies through a new block, which its repeats share.
+fn Plan.divert<I: Instruction>(
+  self,
+  source: Block,
+  edit successors: List<Block>,
+  edit blocks: List<SlotBlock<I>>,
+) {
+  var detours = Map<Block, Block>()
+  for edit target in successors {
+    if not @copies.has((source, target)) { continue }
+    if not detours.has(target) {
+      detours[target] = Block { index: u32(blocks.size) }
+      blocks.push(SlotBlock { steps: @copy_steps<I>(source, target), successors: [target] })
+    }
+
+    target = detours[target]
+  }
+}
