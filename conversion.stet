@@ -20,25 +20,39 @@ type Plan {
 fn Function.plan(self, tables: Tables) -> Plan {
   dominance = tables.scopes.dominance
   liveness = Liveness.of(self, tables.predecessors, tables.scopes.definitions, dominance)
-  var plan = Plan {}
-  for initial in @initial_values { plan.give_slot(initial.value) }
-
+  var sharing = Sharing.new(liveness)
   for index, block in @blocks {
-    if not dominance.is_reachable(Block { index: u32(index) }) { continue }
-    for merge in block.merges {
-      if liveness.is_kept(merge.value) { plan.give_slot(merge.value) }
-    }
+    for merge in block.merges { sharing.add(merge, Block { index: u32(index) }, liveness) }
+  }
 
-    for statement in block.statements { plan.give_slot(statement.value) }
+  var plan = Plan {}
+  for value in @kept_values(liveness, dominance) {
+    plan.give_slot(value, sharing.representative(value, liveness))
   }
 
   plan.add_copies(@blocks, liveness.predecessors)
   plan
 }
 
-fn Plan.give_slot(edit self, value: Value) {
-  @slots[value] = Slot { index: @slot_count }
-  @slot_count += 1
+// Lists the values that get slots, in the order of a listing.
+fn Function.kept_values(self, liveness: Liveness, dominance: Dominance) -> List<Value> {
+  var values = @initial_values.map(initial => initial.value)
+  for index, block in @blocks {
+    if not dominance.is_reachable(Block { index: u32(index) }) { continue }
+    for merge in block.merges {
+      if liveness.is_kept(merge.value) { values.push(merge.value) }
+    }
+
+    for statement in block.statements { values.push(statement.value) }
+  }
+
+  values
+}
+
+fn Plan.give_slot(edit self, value: Value, representative: Value) {
+  slot = copy @slots.get_or_insert(representative, Slot { index: @slot_count })
+  if slot.index == @slot_count { @slot_count += 1 }
+  @slots[value] = slot
 }
 
 // Call this once the values have their slots, since the spare slot comes after those.

@@ -1,13 +1,43 @@
-// Finds the merges that the conversion to slots has to keep.
+// Finds the merges that the conversion to slots has to keep, and where those and their inputs are
+// needed. No other value can share a slot, so no other is looked at. Here they're numbered from 0.
 
 import ./dominance { Dominance }
-import ./ssa { Block, Definition, Function, Instruction, Value }
+import ./ssa { Block, Definition, Function, Instruction, Value, entry }
 
 pub type Liveness {
   // Each block's predecessors, without those that can't be reached.
   pub readonly predecessors: List<List<Block>>,
-  // The kept merges and their inputs.
-  values: Set<Value>,
+  // A value's number is its position.
+  pub readonly lives: Map<Value, Life>,
+}
+
+pub data Life { definition: Point, uses: List<Point> = [] }
+
+// Initial values and merges are defined at step 0, and a block's statements follow from step 1.
+pub data Point { block: Block, step: u32 }
+
+// The step of a block's jumps. A merge uses its input there, and not in its own block.
+const end_step = u32.max_value()
+
+// The part of a block in which a slot is taken: from its start until the step `until`, and from the
+// step `from` to its end. Two parts are enough, since a statement only shares a slot if it's a
+// merge's input, and then it's needed until its block ends.
+pub data Span { until: u32 = 0, from: u32 = end_step }
+
+// It leaves out the blocks in which the slot is free throughout.
+pub type Range = Map<Block, Span>
+
+// A step reads its operands before it's defined, so one part may end where another begins.
+pub fn Span.overlaps(self, other: Span) -> Bool {
+  (@until > 0 and other.until > 0)
+    or (@from < end_step and other.from < end_step)
+    or @until > other.from
+    or other.until > @from
+}
+
+pub fn Span.include(edit self, other: Span) {
+  @until = max(@until, other.until)
+  @from = min(@from, other.from)
 }
 
 // Takes a valid function, and what the verifier worked out about it.
@@ -19,31 +49,85 @@ pub fn Liveness.of<V: Owned, I: Instruction>(
 ) -> Liveness {
   var liveness = Liveness {
     predecessors: predecessors.map(sources => sources.filter(each => dominance.is_reachable(each))),
-    values: Set(),
+    lives: Map(),
   }
 
-  for index, block in function.blocks {
-    if not dominance.is_reachable(Block { index: u32(index) }) { continue }
-    for statement in block.statements {
-      for operand in statement.instruction.operands() {
-        if definitions[operand.index] is some(:merge(_, _)) { liveness.values.add(operand) }
-      }
+  for_each_operand(function, dominance, (operand, point) => {
+    if definitions[operand.index] is some(:merge(_, _)) {
+      liveness.add_use(operand, point, definitions)
     }
-  }
+  })
 
   var done = 0
-  while done < liveness.values.size {
-    if definitions[liveness.values.key_at(done).index] is some(:merge(home, at)) {
-      for source in liveness.predecessors[home.index] {
-        liveness.values.add(function.blocks[home.index].merges[at].inputs[source])
+  while done < liveness.lives.size {
+    if definitions[liveness.lives.key_at(done).index] is some(:merge(home, at)) {
+      for block in copy liveness.predecessors[home.index] {
+        input = function.blocks[home.index].merges[at].inputs[block]
+        liveness.add_use(input, Point { block, step: end_step }, definitions)
       }
     }
 
     done += 1
   }
 
+  // Only now is it known which of the other values are inputs.
+  for_each_operand(function, dominance, (operand, point) => {
+    if definitions[operand.index] is not some(:merge(_, _)) and liveness.lives.has(operand) {
+      liveness.add_use(operand, point, definitions)
+    }
+  })
+
   liveness
 }
 
+// Visits the operands of the instructions that can run.
+fn for_each_operand<V: Owned, I: Instruction>(
+  function: Function<V, I>,
+  dominance: Dominance,
+  visit: fn(Value, Point),
+) {
+  for index, block in function.blocks {
+    here = Block { index: u32(index) }
+    if not dominance.is_reachable(here) { continue }
+    for at, statement in block.statements {
+      for operand in statement.instruction.operands() {
+        visit(operand, Point { block: here, step: u32(at + 1) })
+      }
+    }
+  }
+}
+
+fn Liveness.add_use(edit self, value: Value, use: Point, definitions: [Definition?]) {
+  definition = match definitions[value.index] else panic("a valid function defines what it uses") {
+    :initial(_) => Point { block: entry, step: 0 }
+    :merge(block, _) => Point { block, step: 0 }
+    :statement(block, at) => Point { block, step: u32(at + 1) }
+  }
+
+  @lives.get_or_insert(value, Life { definition }).uses.push(use)
+}
+
 // Whether an instruction that can run uses this merge, directly or through other merges.
-pub fn Liveness.is_kept(self, merge: Value) -> Bool { @values.has(merge) }
+pub fn Liveness.is_kept(self, merge: Value) -> Bool { @lives.has(merge) }
+
+// Finds where a value is needed, by going back from each use until it comes to the definition.
+pub fn Liveness.range(self, number: Size) -> Range {
+  life = @lives.value_at(number)
+  var range = Range(), pending = copy life.uses
+  while pending.pop() is some(use) {
+    edit span = range.get_or_insert(use.block, Span {})
+    is_home = use.block == life.definition.block
+    if is_home and life.definition.step > 0 {
+      span.from = life.definition.step
+      continue
+    }
+
+    if span.until == 0 and not is_home {
+      for block in @predecessors[use.block.index] { pending.push(Point { block, step: end_step }) }
+    }
+
+    span.until = max(span.until, use.step)
+  }
+
+  range
+}

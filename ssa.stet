@@ -12,6 +12,7 @@ import ./dominance { Dominance, passes_dominators }
 import ./liveness { Liveness }
 import ./lookup { Lookup }
 import ./resolution { Origin, Resolution, Survivor, definition_of, resolve }
+import ./sharing { Sharing }
 
 // Names a block of one function. Blocks are numbered from 0, in the order that they were added.
 pub data Block { index: u32 }

@@ -105,6 +105,65 @@ fn Conversion.expect_just_the_needed_slots<V: Owned + Equal + Copy>(self) {
   expect used == Set.of(List.filled_by(@after.slot_count, v))
 }
 
+// Returns a value's block, and how many of that block's statements have run once it's defined.
+fn Conversion.home_of(self, value: Value) -> (Block, Int) {
+  for index, block in @before.blocks {
+    if block.merges.any(merge => merge.value == value) { return (b(index), 0) }
+    if block.statements.find_where(it => it.value == value) is some(at) {
+      return (b(index), at + 1)
+    }
+  }
+
+  (entry, 0)
+}
+
+// Searches forward from the definition of `other` for a use, and stops where `value` is defined.
+fn Conversion.is_needed_after(self, value: Value, other: Value, links: [Link]) -> Bool {
+  var found: List<(Block, Int)> = [@home_of(other)], searched = 0
+  while found.get(searched) is some((here, done)) {
+    searched += 1
+    block = @before.blocks[here.index]
+    if block.statements.get(done) is some(statement) {
+      if statement.instruction.arguments.has(value) { return true }
+      if statement.value != value { found.push_unique((here, done + 1)) }
+      continue
+    }
+
+    if links.any(link => link.source == here and link.input == value) { return true }
+    for target in block.successors {
+      if @home_of(value) != (target, 0) { found.push_unique((target, 0)) }
+    }
+  }
+
+  false
+}
+
+fn Conversion.values_in(self, slot: Slot) -> List<Value> {
+  @after.slots.filter((_, each) => each == slot).keys()
+}
+
+fn Conversion.expect_sharing(self) {
+  links = @links()
+  for link in links {
+    (one, other) = (@after.slots[link.merge], @after.slots[link.input])
+    expect one == other or @values_in(one).any(x => @values_in(other).any(y => {
+      @is_needed_after(x, y, links) or @is_needed_after(y, x, links)
+    }))
+  }
+
+  for value, slot in @after.slots {
+    var connected = Set.of([value])
+    while links.first_where(it => connected.has(it.merge) != connected.has(it.input)) is some(it) {
+      connected.extend([it.merge, it.input])
+    }
+
+    for other in @values_in(slot) {
+      expect connected.has(other)
+      expect other == value or not @is_needed_after(value, other, links)
+    }
+  }
+}
+
 // The slot that each merge's slot is filled from on a jump, where that's another.
 fn Conversion.moves(self, source: Block, target: Block) -> Map<Slot, Slot> {
   links = @links().filter(link => link.source == source and link.target == target)
@@ -184,6 +243,7 @@ fn Conversion.expect_no_effect_of_dead_code<V: Owned + Equal + Copy>(self) {
 fn expect_rules<V: Owned + Equal + Copy>(function: Function<V, Op>, edit rng: Rng) {
   conversion = Conversion { before: function, after: function.into_slots() }
   conversion.expect_just_the_needed_slots()
+  conversion.expect_sharing()
   conversion.expect_layout()
   conversion.expect_no_effect_of_dead_code()
   for _ in 0..4 { conversion.expect_same_run(edit rng) }
