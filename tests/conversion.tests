@@ -1,0 +1,270 @@
+// The conversion to slots, on small programs that can be run.
+import ssa { Block, Builder, Function, Instruction, SlotFunction, Use, Value, entry }
+import ./helpers { b, counting_loop, statement, v }
+
+// A branch goes to its block's first successor if its value isn't 0. A choice takes its successor
+// from the choices that the run was given.
+type Op =
+  | constant(Int)
+  | add(Value, Value)
+  | less(Value, Value)
+  | print(Value)
+  | branch(Value)
+  | choice
+
+Op is Instruction {
+  fn operands(self) -> List<Value> {
+    match self {
+      :constant(_) | :choice => []
+      :add(left, right) | :less(left, right) => [left, right]
+      :print(value) | :branch(value) => [value]
+    }
+  }
+
+  fn rewrite_operands(edit self, replacement: pure fn(Value) -> Value) {
+    match self {
+      :constant(_) | :choice => {}
+      :add(left, right) => self = :add(replacement(left), replacement(right))
+      :less(left, right) => self = :less(replacement(left), replacement(right))
+      :print(value) => self = :print(replacement(value))
+      :branch(value) => self = :branch(replacement(value))
+    }
+  }
+}
+
+type Script = Builder<Text, Op>
+
+// Returns what's printed.
+fn run(function: SlotFunction<Text, Op>, choices: [Int] = [], initial: [Int] = []) -> List<Int> {
+  var slots = Map.of(function.initial_slots, each => (each.slot, 0))
+  for at, number in initial { slots[function.initial_slots[at].slot] = number }
+
+  var printed = List<Int>(), here = entry, chosen = 0
+  loop {
+    var way = 0
+    for step in function.blocks[here.index].steps {
+      match step {
+        :copy(each) => slots[each.to] = slots[each.from]
+        :run(slot, :constant(number)) => slots[slot] = number
+        :run(slot, :add(left, right)) => slots[slot] = slots[left] + slots[right]
+        :run(slot, :less(left, right)) => slots[slot] = Int(slots[left] < slots[right])
+        :run(_, :print(value)) => printed.push(slots[value])
+        :run(_, :branch(value)) => way = Int(slots[value] == 0)
+        :run(_, :choice) => {
+          way = choices[chosen]
+          chosen += 1
+        }
+      }
+    }
+
+    here = function.blocks[here.index].successors.get(way) else return printed
+  }
+}
+
+// The number of copies in each block.
+fn copies(function: SlotFunction<Text, Op>) -> List<Int> {
+  function.blocks.map(block => block.steps.count(step => step is :copy(_)))
+}
+
+fn script_of(block_count: Int) -> Script {
+  var script = Script.new()
+  for _ in 1..block_count { _ = script.add_block() }
+  script
+}
+
+fn set(edit script: Script, block: Int, variable: Str, op: Op) {
+  script.write(b(block), variable, script.append(b(block), op))
+}
+
+fn print(edit script: Script, block: Int, variable: Str) {
+  _ = script.append(b(block), :print(script.read(b(block), variable)))
+}
+
+fn end(edit script: Script, block: Int, targets: [Int], op: Op? = none) {
+  if op is some(last) { _ = script.append(b(block), last) }
+  for target in targets { script.jump(b(block), b(target)) }
+}
+
+// x = 1; if … { x = 2 }; print x. The constants are v0 and v2.
+fn arm_and_join() -> Function<Text, Op> {
+  var script = script_of(3)
+  set(edit script, 0, "x", :constant(1))
+  end(edit script, 0, [1, 2], :choice)
+  set(edit script, 1, "x", :constant(2))
+  end(edit script, 1, [2])
+  print(edit script, 2, "x")
+  script.finish().function
+}
+
+test "a merge shares one slot with both of its inputs" {
+  function = arm_and_join()
+  converted = function.into_slots()
+  slot = converted.slots[function.blocks[2].merges[0].value]
+  expect converted.slots[v(0)] == slot and converted.slots[v(2)] == slot
+  expect copies(converted) == [0, 0, 0]
+  expect run(converted, [0]) == [2] and run(converted, [1]) == [1]
+}
+
+test "a loop that doubles a number needs no copies" {
+  var script = script_of(4)
+  set(edit script, 0, "limit", :constant(100))
+  set(edit script, 0, "n", :constant(1))
+  end(edit script, 0, [1])
+  is_less = script.append(b(1), :less(script.read(b(1), "n"), script.read(b(1), "limit")))
+  end(edit script, 1, [2, 3], :branch(is_less))
+  set(edit script, 2, "n", :add(script.read(b(2), "n"), script.read(b(2), "n")))
+  end(edit script, 2, [1])
+  print(edit script, 3, "n")
+
+  converted = script.finish().function.into_slots()
+  expect copies(converted) == [0, 0, 0, 0]
+  expect run(converted) == [128]
+}
+
+// a = 1; b = 2; while … { t = a; a = b; b = t }
+fn swapping_loop() -> Script {
+  var script = script_of(4)
+  set(edit script, 0, "a", :constant(1))
+  set(edit script, 0, "b", :constant(2))
+  end(edit script, 0, [1])
+  end(edit script, 1, [2, 3], :choice)
+  for (to, from) in [("t", "a"), ("a", "b"), ("b", "t")] {
+    script.write(b(2), to, script.read(b(2), from))
+  }
+
+  end(edit script, 2, [1])
+  script
+}
+
+test "a swap takes three copies, by way of the spare slot" {
+  var script = swapping_loop()
+  for variable in ["a", "b"] { print(edit script, 3, variable) }
+
+  converted = script.finish().function.into_slots()
+  spare = v(converted.slot_count - 1)
+  expect copies(converted) == [0, 0, 3, 0]
+  expect not converted.slots.values().has(spare)
+  expect converted.blocks[2].steps[0] is :copy(first) and first.to == spare
+  expect run(converted, [0, 0, 0, 1]) == [2, 1]
+  expect run(converted, [0, 0, 1]) == [1, 2]
+}
+
+test "merges that only use each other get no slots or copies" {
+  function = swapping_loop().finish().function
+  converted = function.into_slots()
+  expect function.blocks[1].merges.map(merge => converted.slots.has(merge.value)) == [false, false]
+  expect copies(converted) == [0, 0, 0, 0]
+  expect converted.slot_count == 3  // Two constants and a choice.
+}
+
+test "a value that outlives its loop has the back jump's copy put in a new block" {
+  var script = script_of(3)
+  set(edit script, 0, "i", :constant(0))
+  end(edit script, 0, [1])
+  script.write(b(1), "old", script.read(b(1), "i"))
+  set(edit script, 1, "i", :add(script.read(b(1), "i"), script.append(b(1), :constant(1))))
+  is_less = script.append(b(1), :less(script.read(b(1), "i"), script.append(b(1), :constant(3))))
+  end(edit script, 1, [1, 2], :branch(is_less))
+  print(edit script, 2, "old")
+
+  converted = script.finish().function.into_slots()
+  expect copies(converted) == [0, 0, 0, 1]
+  expect converted.blocks.map(block => block.successors) == [[b(1)], [b(3), b(2)], [], [b(1)]]
+  expect run(converted) == [2]
+}
+
+test "repeated jumps share one new block" {
+  var script = script_of(3)
+  set(edit script, 0, "x", :constant(1))
+  script.write(entry, "y", script.read(entry, "x"))
+  end(edit script, 0, [2, 1, 2], :choice)
+  set(edit script, 1, "x", :constant(2))
+  end(edit script, 1, [2])
+  for variable in ["x", "y"] { print(edit script, 2, variable) }
+
+  converted = script.finish().function.into_slots()
+  expect copies(converted) == [0, 0, 0, 1]
+  expect converted.blocks[0].successors == [b(3), b(1), b(3)]
+  expect [0, 1, 2].map(way => run(converted, [way])) == [[1, 1], [2, 1], [1, 1]]
+}
+
+test "a register that's reused for two jobs becomes two slots" {
+  var script = script_of(3)
+  end(edit script, 0, [1, 2], :choice)
+  set(edit script, 1, "r0", :add(script.read(b(1), "r0"), script.read(b(1), "r1")))
+  end(edit script, 1, [2])
+  print(edit script, 2, "r0")
+  set(edit script, 2, "r0", :constant(7))
+  print(edit script, 2, "r0")
+
+  function = script.finish_allowing_uninitialised().function
+  converted = function.into_slots()
+  [r0, r1] = converted.initial_slots else panic("there are two initial values")
+  expect r0.variable == "r0" and r1.variable == "r1" and r0.slot != r1.slot
+  expect converted.slots[function.blocks[1].statements[0].value] == r0.slot
+  expect converted.slots[function.blocks[2].merges[0].value] == r0.slot
+
+  seven = converted.slots[function.blocks[2].statements[1].value]
+  expect converted.slots.values().count(slot => slot == seven) == 1
+  expect copies(converted) == [0, 0, 0]
+  expect run(converted, [0], [30, 4]) == [34, 7] and run(converted, [1], [30, 4]) == [30, 7]
+}
+
+test "an arm that's cut off by hand is left empty, and its value can't be used" {
+  var function = arm_and_join()
+  function.blocks[0].successors.remove(0)
+  converted = function.into_slots()
+  expect converted.blocks[1].steps.is_empty() and converted.blocks[1].successors.is_empty()
+  expect not converted.slots.has(v(2))
+  expect copies(converted) == [0, 0, 0]
+  expect run(converted, [0]) == [1]
+
+  function.blocks[2].statements[0].instruction = :print(v(2))
+  user = function.blocks[2].statements[0].value
+  expect function.into_slots() fails :not_dominated(Use { user, operand: v(2) })
+}
+
+test "a function with no blocks fails as it does in the verifier" {
+  empty = Function<Text, Op> { value_count: 0, initial_values: [], blocks: [] }
+  expect empty.into_slots() fails :no_entry
+}
+
+test "a listing shows every step and jump" {
+  var function = counting_loop()
+  function.blocks[3].statements[0] = statement(4, [2, 1])
+  expect function.into_slots().listing() == """
+    v0 = initial step
+    b0:
+      v1 = op()
+      v2 = copy v1
+      -> b1
+    b1:
+      -> b2, b3
+    b2:
+      v2 = op(v2, v0)
+      -> b1
+    b3:
+      v3 = op(v2, v1)
+
+    """
+}
+
+unique type Ticket { seat: Value? }
+
+Ticket is Instruction {
+  fn operands(self) -> List<Value> {
+    if @seat is some(value) { [value] } else { [] }
+  }
+
+  fn rewrite_operands(edit self, replacement: pure fn(Value) -> Value) {
+    @seat = @seat.map(value => replacement(value))
+  }
+}
+
+test "instructions that can't be copied are moved into the result" {
+  var builder = Builder<Text, Ticket>.new()
+  _ = builder.append(entry, Ticket { seat: builder.read(entry, "x") })
+  built = builder.finish_allowing_uninitialised()
+  converted = (take built.function).into_slots()
+  expect converted.blocks[0].steps[0] is :run(slot, ticket) and slot == v(1) and ticket.seat == v(0)
+}
