@@ -1,5 +1,5 @@
-// Builds functions of several awkward shapes at a large size, and prints how long each one takes.
-// It fails on deep recursion or quadratic work. An argument sets the size.
+// Builds and converts functions of several awkward shapes at a large size, and prints how long each
+// one takes. It fails on deep recursion or quadratic work. An argument sets the size.
 import ssa { Block, Builder, Instruction, Value, entry }
 import tasks
 
@@ -168,7 +168,8 @@ fn describe(edit builder: Builder<Int, Op>, shape: Shape, size: Size) -> (Block,
   }
 }
 
-// Finishes a shape, checks its numbers of merges and reports, and returns its number of blocks.
+// Finishes a shape, checks its numbers of merges and reports, and returns its number of blocks once
+// it's converted to slots.
 fn build(shape: Shape, size: Size) -> Size {
   var builder = Builder<Int, Op>.new()
   for variable in 0..2 {
@@ -187,7 +188,7 @@ fn build(shape: Shape, size: Size) -> Size {
     fail WrongReportCount { shape, expected: reports, actual: built.uninitialised_reads.size }
   }
 
-  built.function.blocks.size
+  built.function.into_slots().blocks.size
 }
 
 data WrongMergeCount { shape: Shape, expected: Int, actual: Int }

@@ -1,0 +1,183 @@
+// Converts large functions of several awkward shapes to slots, and prints how long each one takes.
+// It fails on deep recursion or quadratic work. An argument sets the size.
+import ssa { Block, Builder, Function, Instruction, Value, entry }
+import tasks
+
+// At the usual size, quadratic work takes far longer than this limit, which leaves room for a much
+// slower machine.
+const cpu_per_unit = 150us
+
+data Op { operand: Value? = none }
+
+Op is Instruction {
+  fn operands(self) -> List<Value> {
+    if @operand is some(value) { [value] } else { [] }
+  }
+
+  fn rewrite_operands(edit self, replacement: pure fn(Value) -> Value) {
+    @operand = @operand.map(value => replacement(value))
+  }
+}
+
+type Script = Builder<Int, Op>
+
+type Shape =
+  | interpreter
+  | fifty_variables
+  | nested_loops
+  | rotation
+  | one_value_reset
+  | repeated_rival
+  | distant_uses
+
+data Counts { slots: Int, copies: Int = 0, new_blocks: Int = 0 }
+
+fn block_after(edit script: Script, sources: [Block]) -> Block {
+  block = script.add_block()
+  for source in sources { script.jump(source, block) }
+  block
+}
+
+fn set(edit script: Script, block: Block, variable: Int, operand: Value? = none) {
+  script.write(block, variable, script.append(block, Op { operand }))
+}
+
+fn use(edit script: Script, block: Block, variable: Int) {
+  _ = script.append(block, Op { operand: script.read(block, variable) })
+}
+
+// Describes a shape, and returns what it should convert to.
+fn describe(edit script: Script, shape: Shape, size: Size) -> Counts {
+  var last = entry
+  match shape {
+    // Each of the header's 16 merges has an input for every arm.
+    :interpreter => {
+      for variable in 0..16 { set(edit script, entry, variable) }
+      header = block_after(edit script, [entry])
+      for at in 0..size {
+        arm = block_after(edit script, [header])
+        set(edit script, arm, at % 16, script.read(arm, (at + 1) % 16))
+        script.jump(arm, header)
+      }
+
+      Counts { slots: 16 }
+    }
+    // They're all live throughout, and each `if` changes five of them.
+    :fifty_variables => {
+      for variable in 0..50 { set(edit script, entry, variable) }
+      for at in 0..size / 2 {
+        arm = block_after(edit script, [last])
+        for variable in at % 10..50 by 10 {
+          set(edit script, arm, variable, script.read(arm, variable))
+        }
+
+        last = block_after(edit script, [last, arm])
+      }
+
+      for variable in 0..50 { use(edit script, last, variable) }
+      Counts { slots: 100 }
+    }
+    :nested_loops => {
+      set(edit script, entry, 0)
+      var headers = List<Block>()
+      for _ in 0..size {
+        last = block_after(edit script, [last])
+        headers.push(last)
+      }
+
+      set(edit script, last, 0, script.read(last, 0))
+      for header in reverse headers {
+        last = block_after(edit script, [last])
+        script.jump(last, header)
+      }
+
+      Counts { slots: 1 }
+    }
+    // One jump's copies make one long cycle.
+    :rotation => {
+      for variable in 0..size { set(edit script, entry, variable) }
+      header = block_after(edit script, [entry])
+      use(edit script, header, 0)
+      for variable, value in List.filled_by(size, at => script.read(header, at)) {
+        script.write(header, (variable + 1) % size, value)
+      }
+
+      script.jump(header, header)
+      Counts { slots: size + 2, copies: size + 1 }
+    }
+    // One long-lived value is an input of many merges that have nothing else to do with each other.
+    :one_value_reset => {
+      zero = script.append(entry, Op {})
+      for _ in 0..size {
+        script.write(last, 0, zero)
+        arm = block_after(edit script, [last])
+        set(edit script, arm, 0)
+        last = block_after(edit script, [last, arm])
+        use(edit script, last, 0)
+      }
+
+      _ = script.append(last, Op { operand: zero })
+      Counts { slots: 2 * size + 2, copies: size, new_blocks: size }
+    }
+    // Every arm offers the merge the same long-lived value, which only overlaps its other input in
+    // the entry.
+    :repeated_rival => {
+      for variable in 0..2 { set(edit script, entry, variable) }
+      for _ in 0..size / 2 { last = block_after(edit script, [last]) }
+
+      var sources: List<Block> = [last]
+      switch = block_after(edit script, [entry])
+      script.write(switch, 0, script.read(switch, 1))
+      for _ in 0..size { sources.push(block_after(edit script, [switch])) }
+      use(edit script, block_after(edit script, sources), 0)
+      Counts { slots: 3, copies: size }
+    }
+    // A value that no merge takes costs nothing for the blocks that it's live in.
+    :distant_uses => {
+      for value in List.filled_by(size, _ => script.append(entry, Op {})) {
+        last = block_after(edit script, [last])
+        _ = script.append(last, Op { operand: value })
+      }
+
+      Counts { slots: 2 * size }
+    }
+  }
+}
+
+fn convert(take function: Function<Int, Op>) -> Counts {
+  block_count = function.blocks.size
+  converted = function.into_slots()
+  Counts {
+    slots: converted.slot_count,
+    copies: converted.blocks.sum(block => block.steps.count(step => step is :copy(_))),
+    new_blocks: converted.blocks.size - block_count,
+  }
+}
+
+data WrongCounts { shape: Shape, expected: Counts, actual: Counts }
+data Stopped { shape: Shape, report: tasks.StopReport }
+
+fn main() {
+  size = match Env.args().first() {
+    some(argument) => Size(argument.to_int() else panic("the size is a number"))
+    none => 100_000
+  }
+
+  limits = tasks.Limits { cpu: :total(1s + cpu_per_unit * size) }
+  for shape in Shape.all {
+    start = Clock.monotonic()
+    var script = Script.new()
+    expected = describe(edit script, shape, size)
+    function = script.finish().function
+    built = Clock.monotonic()
+
+    actual = tasks.isolated(limits, () => convert(function)) catch tasks.StopReport(report) {
+      fail Stopped { shape, report }
+    }
+
+    if actual != expected { fail WrongCounts { shape, expected, actual } }
+    Console.print(
+      "{shape.name}: built in {built - start}, converted in {Clock.monotonic() - built}"
+    )
+  }
+}
