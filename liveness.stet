@@ -2,6 +2,7 @@
 // needed. No other value can share a slot, so no other is looked at. Here they're numbered from 0.
 
 import ./dominance { Dominance }
+import ./shadow { Shadow }
 import ./ssa { Block, Definition, Function, Instruction, Value, entry }
 
 pub type Liveness {
@@ -38,6 +39,10 @@ pub fn Span.overlaps(self, other: Span) -> Bool {
 pub fn Span.include(edit self, other: Span) {
   @until = max(@until, other.until)
   @from = min(@from, other.from)
+}
+
+pub fn is_taken(range: Range, block: Block, span: Span) -> Bool {
+  range.get(block) is some(taken) and taken.overlaps(span)
 }
 
 // Takes a valid function, and what the verifier worked out about it.
@@ -130,4 +135,16 @@ pub fn Liveness.range(self, number: Size) -> Range {
   }
 
   range
+}
+
+// Whether a merge's input overlaps a range, without finding the input's own. If the shadow was made
+// before the range last grew, this may miss an overlap, but never makes one up.
+pub fn Liveness.is_in_shadow(self, input: Size, range: Range, shadow: Shadow) -> Bool {
+  life = @lives.value_at(input)
+  Point { block: home, step } = life.definition
+  at_home = if step > 0 { Span { from: step } } else { Span { until: end_step } }
+  is_taken(range, home, at_home) or life.uses.any(use => {
+    use.block != home
+      and (is_taken(range, use.block, Span { until: use.step }) or shadow.reaches(use.block, home))
+  })
 }

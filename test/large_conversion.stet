@@ -29,6 +29,8 @@ type Shape =
   | one_value_reset
   | repeated_rival
   | distant_uses
+  | hoisted_inputs
+  | hoisted_out_of_loop
 
 data Counts { slots: Int, copies: Int = 0, new_blocks: Int = 0 }
 
@@ -140,6 +142,25 @@ fn describe(edit script: Script, shape: Shape, size: Size) -> Counts {
       }
 
       Counts { slots: 2 * size }
+    }
+    // A long chain of `else if` chooses among values that were all made in the entry, so each of a
+    // merge's inputs is live in a great many blocks. In a loop, none can share its slot.
+    :hoisted_inputs | :hoisted_out_of_loop => {
+      header = block_after(edit script, [entry])
+      last = header
+      var arms = List<Block>()
+      for value in List.filled_by(size, _ => script.append(entry, Op {})) {
+        arms.push(block_after(edit script, [last]))
+        script.write(arms[arms.size - 1], 0, value)
+        last = block_after(edit script, [last])
+      }
+
+      join = block_after(edit script, arms)
+      use(edit script, join, 0)
+      if shape is :hoisted_inputs { return Counts { slots: size + 1, copies: size - 1 } }
+
+      script.jump(join, header)
+      Counts { slots: size + 2, copies: size }
     }
   }
 }

@@ -1,0 +1,45 @@
+// Tells whether a value is needed all through one of a range's blocks, from just the value's uses.
+// Making one takes a pass over the whole function, so it only pays if many values are asked about.
+
+import graph { Graph }
+import ./liveness { Range }
+import ./ssa { Block, entry }
+
+// The blocks are let in one at a time, in postorder, so each comes after all that it dominates. A
+// block is shaded as soon as the blocks that are in make a path to it from one in the range.
+pub type Shadow { let_in_at: List<Size?>, shaded_at: List<Size?> }
+
+pub fn Shadow.of(range: Range, predecessors: [List<Block>]) -> Shadow {
+  flow = Graph
+    .of(predecessors, (edit edges, sources) => {
+      for source in sources { edges.add(source.index) }
+    })
+    .reversed()
+
+  not_yet = List<Size?>.filled(predecessors.size, none)
+  var shadow = Shadow { let_in_at: not_yet, shaded_at: not_yet }
+  for time, index in flow.postorder([entry.index]) {
+    shadow.let_in_at[index] = time
+    if shadow.shaded_at[index] is none and not range.has(Block { index }) { continue }
+
+    var pending: List<u32> = [index]
+    while pending.pop() is some(source) {
+      for target in flow.successors(source) {
+        if shadow.shaded_at[target] is not none { continue }
+        shadow.shaded_at[target] = time
+        if shadow.let_in_at[target] is not none { pending.push(target) }
+      }
+    }
+  }
+
+  shadow
+}
+
+// Whether a path leads from one of the range's blocks to `block` without passing `home`, which has
+// to be one of the other blocks that dominate it. Such a path only has blocks that `home`
+// dominates.
+pub fn Shadow.reaches(self, block: Block, home: Block) -> Bool {
+  @shaded_at[block.index] is some(shaded)
+    and @let_in_at[home.index] is some(limit)
+    and shaded < limit
+}
