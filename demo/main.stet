@@ -1,5 +1,5 @@
-// A small script compiler that uses the package. It prints one script in SSA form, and says what's
-// wrong with another.
+// A small script compiler that uses the package. It prints two scripts in SSA form and then with
+// slots and copies, and says what's wrong with a third.
 import ssa { Block, Builder, Instruction, Value, entry }
 
 type Expression = number(Int) | variable(Text) | binary(Expression, Char, Expression)
@@ -108,7 +108,10 @@ fn show(script: [Command]) {
     return
   }
 
-  Console.print(built.function.listing())
+  Console.print("In SSA form:\n{built.function.listing()}")
+
+  converted = built.function.into_slots()
+  Console.print("With {converted.slot_count} slots:\n{converted.listing()}")
 }
 
 fn main() {
@@ -120,6 +123,17 @@ fn main() {
       :assign("n", :binary(:variable("n"), '+', :variable("n"))),
     ]),
     :print(:variable("n")),
+  ])
+
+  // a = 1; b = 2; while a < b { t = a; a = b; b = t }
+  show([
+    :assign("a", :number(1)),
+    :assign("b", :number(2)),
+    :repeat_while(:binary(:variable("a"), '<', :variable("b")), [
+      :assign("t", :variable("a")),
+      :assign("a", :variable("b")),
+      :assign("b", :variable("t")),
+    ]),
   ])
 
   // if 1 { total = 5 }; print total
