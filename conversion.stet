@@ -6,6 +6,10 @@ part of ssa
 pub fn Function.into_slots(take self) -> SlotFunction<V, I> fails Violation {
   tables = @verified_tables()
   plan = @plan(tables)
+  plan.audit(self, tables.scopes.dominance) catch flaw {
+    panic("the conversion made a wrong plan: {flaw}")
+  }
+
   lay_out(self, plan, tables.scopes.dominance)
 }
 
@@ -15,6 +19,15 @@ type Plan {
   slots: Map<Value, Slot> = Map(),
   // By the jump's source and target. A jump that needs none is left out.
   copies: Map<(Block, Block), List<SlotCopy>> = Map(),
+  // The rest is for the audit. These slots are only written by one statement or initial value, so
+  // it needn't follow those through every block that they're live in.
+  owners: Map<Slot, Value> = Map(),
+  // For each block, the other values that have to come through its jumps in their slots.
+  carried: List<List<Value>> = [],
+}
+
+fn Plan.copies_on(self, source: Block, target: Block) -> [SlotCopy] {
+  if @copies.get((source, target)) is some(copies) { copies } else { [] }
 }
 
 fn Function.plan(self, tables: Tables) -> Plan {
@@ -27,9 +40,11 @@ fn Function.plan(self, tables: Tables) -> Plan {
 
   var plan = Plan {}
   for value in @kept_values(liveness, dominance) {
-    plan.give_slot(value, sharing.representative(value, liveness))
+    is_merge = tables.scopes.definitions[value.index] is some(:merge(_, _))
+    plan.give_slot(value, sharing.representative(value, liveness), is_merge)
   }
 
+  plan.carried = liveness.live_on_entry(value => not plan.owners.has(plan.slots[value]))
   plan.add_copies(@blocks, liveness.predecessors)
   plan
 }
@@ -49,10 +64,12 @@ fn Function.kept_values(self, liveness: Liveness, dominance: Dominance) -> List<
   values
 }
 
-fn Plan.give_slot(edit self, value: Value, representative: Value) {
+fn Plan.give_slot(edit self, value: Value, representative: Value, is_merge: Bool) {
   slot = copy @slots.get_or_insert(representative, Slot { index: @slot_count })
-  if slot.index == @slot_count { @slot_count += 1 }
   @slots[value] = slot
+  is_new = slot.index == @slot_count
+  if is_new { @slot_count += 1 }
+  if is_new and not is_merge { @owners[slot] = value } else { @owners.swap_remove(slot) }
 }
 
 // Call this once the values have their slots, since the spare slot comes after those.
@@ -116,8 +133,7 @@ fn Plan.steps_for<I: Instruction>(self, take statements: List<Statement<I>>) -> 
 }
 
 fn Plan.copy_steps<I: Instruction>(self, source: Block, target: Block) -> List<SlotStep<I>> {
-  copies = @copies.get((source, target)) else return []
-  copies.map(each => SlotStep<I>.copy(each))
+  @copies_on(source, target).map(each => SlotStep<I>.copy(each))
 }
 
 // Sends each jump that has copies through a new block, which its repeats share.

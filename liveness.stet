@@ -137,6 +137,22 @@ pub fn Liveness.range(self, number: Size) -> Range {
   range
 }
 
+// Lists the chosen values that are needed as each block starts, apart from those that it defines.
+pub fn Liveness.live_on_entry(self, is_chosen: fn(Value) -> Bool) -> List<List<Value>> {
+  var live = List.filled(@predecessors.size, List<Value>())
+  for number in 0..@lives.size {
+    value = @lives.key_at(number)
+    if not is_chosen(value) { continue }
+
+    home = @lives.value_at(number).definition.block
+    for block, _ in @range(number) {
+      if block != home { live[block.index].push(value) }
+    }
+  }
+
+  live
+}
+
 // Whether a merge's input overlaps a range, without finding the input's own. If the shadow was made
 // before the range last grew, this may miss an overlap, but never makes one up.
 pub fn Liveness.is_in_shadow(self, input: Size, range: Range, shadow: Shadow) -> Bool {

@@ -10,14 +10,15 @@ import ./ssa { Block, entry }
 pub type Shadow { let_in_at: List<Size?>, shaded_at: List<Size?> }
 
 pub fn Shadow.of(range: Range, predecessors: [List<Block>]) -> Shadow {
-  flow = Graph
-    .of(predecessors, (edit edges, sources) => {
-      for source in sources { edges.add(source.index) }
-    })
-    .reversed()
+  backward = Graph.of(predecessors, (edit edges, sources) => {
+    for source in sources { edges.add(source.index) }
+  })
 
+  flow = backward.reversed()
   not_yet = List<Size?>.filled(predecessors.size, none)
   var shadow = Shadow { let_in_at: not_yet, shaded_at: not_yet }
+
+  // allow(slow-guard): The list that it checks has one item.
   for time, index in flow.postorder([entry.index]) {
     shadow.let_in_at[index] = time
     if shadow.shaded_at[index] is none and not range.has(Block { index }) { continue }

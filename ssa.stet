@@ -3,7 +3,7 @@
 pub module
 
 part assembly, audit, builder, promises, reporting, tracing, validity, verifier
-part conversion, slots
+part conversion, plan_audit, slots
 part proofs/builder_lemmas, proofs/reporting_lemmas, proofs/tracing_lemmas, proofs/verifier_lemmas
 
 import ./block_tables { BlockMap, BlockSet }

@@ -1,5 +1,6 @@
 // The builder never gives the audit anything to find, so these tests spoil a finished function.
-import ./tests/helpers { Op, assign, b, connect, v, with_blocks }
+// The later ones do the same to the conversion's plan.
+import ./tests/helpers { Op, assign, b, connect, counting_loop, statement, v, with_blocks }
 
 // x = v0; loop { if … { x = v1 }; v2 = x }. The loop's header is b1, its arm is b2 and its join is
 // b3.
@@ -73,4 +74,74 @@ test "the audit finds an initial value that no read calls for" {
   })
 
   expect audit(built) fails :wrong_initial_values
+}
+
+fn plan_for(function: Function<Text, Op>) -> Plan { function.plan(function.verified_tables()) }
+
+fn audit_plan(plan: Plan, function: Function<Text, Op>) {
+  plan.audit(function, function.verified_tables().scopes.dominance)
+}
+
+// The merges v2 and v5 start as v1 and v0, and swap on each pass.
+fn swapping_loop() -> Function<Text, Op> {
+  var function = counting_loop()
+  inputs = Map.of_pairs([(entry, v(0)), (b(2), v(2))])
+  function.blocks[1].merges.push(Merge { value: function.new_value(), variable: "y", inputs })
+  function.blocks[1].merges[0].inputs[b(2)] = v(5)
+  function.blocks[2].statements[0] = statement(3, [])
+  function
+}
+
+test "the audit finds a swap with a copy left out, or out of order" {
+  function = swapping_loop()
+  var plan = plan_for(function)
+  audit_plan(plan, function)
+
+  edit copies = plan.copies[(b(2), b(1))]
+  at = each(0..3)
+  if each(true, false) { copies.remove(at) } else { copies.swap(at, (at + 1) % 3) }
+  expect audit_plan(plan, function) fails :not_in_its_slot(_)
+}
+
+test "the audit finds a value that's overwritten while it's needed" {
+  function = swapping_loop()
+  var plan = plan_for(function)
+  plan.slots[v(3)] = plan.slots[v(2)]
+  expect audit_plan(plan, function) fails :not_in_its_slot(v(2))
+}
+
+test "the audit finds a value that a block needs, and that its jumps weren't checked for" {
+  function = swapping_loop()
+  var plan = plan_for(function)
+  plan.carried[each(2, 3)].clear()
+  expect audit_plan(plan, function) fails :not_in_its_slot(_)
+}
+
+test "the audit finds a value that's said to be there before the entry" {
+  function = counting_loop()
+  var plan = plan_for(function)
+  plan.carried[0].push(v(1))
+  expect audit_plan(plan, function) fails :not_in_its_slot(v(1))
+}
+
+test "the audit finds a statement or a copy that writes to a slot with an owner" {
+  function = counting_loop()
+  var plan = plan_for(function)
+  owned = plan.slots[v(0)]
+  if each(true, false) {
+    plan.slots[v(4)] = owned
+  } else {
+    plan.copies[(b(2), b(1))] = [SlotCopy { to: owned, from: plan.slots[v(3)] }]
+  }
+
+  expect audit_plan(plan, function) fails :overwritten(owned)
+}
+
+test "the audit finds two initial values in one slot" {
+  var function = swapping_loop()
+  function.initial_values.push(InitialValue { value: function.new_value(), variable: "z" })
+  var plan = plan_for(function)
+  slot = plan.slots[v(0)]
+  plan.slots[v(6)] = slot
+  expect audit_plan(plan, function) fails :overwritten(slot)
 }
