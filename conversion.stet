@@ -4,13 +4,18 @@ part of ssa
 
 // Returns a function with no merges that does the same, or fails as `verify` would.
 pub fn Function.into_slots(take self) -> SlotFunction<V, I> fails Violation {
+  claim if succeeds { (old self).is_valid() and result.does_the_same_as(old self) }
+
   tables = @verified_tables()
   plan = @plan(tables)
   plan.audit(self, tables.scopes.dominance) catch flaw {
     panic("the conversion made a wrong plan: {flaw}")
   }
 
-  lay_out(self, plan, tables.scopes.dominance)
+  spec (original, audited) = (self, plan)
+  converted = lay_out(self, plan, tables.scopes.dominance)
+  proof audit_suffices(converted, original, audited, tables)
+  converted
 }
 
 // Says where each value is kept, and what has to be copied.
@@ -98,41 +103,87 @@ fn lay_out<V: Owned, I: Instruction>(
   take plan: Plan,
   dominance: Dominance,
 ) -> SlotFunction<V, I> {
-  var initial_slots = List<InitialSlot<V>>()
-  for initial in take function.initial_values {
-    initial_slots.push(InitialSlot { slot: plan.slots[initial.value], variable: initial.variable })
-  }
+  claim result.follows(old plan, old function, dominance)
 
-  var blocks = List.filled_by(function.blocks.size, _ => SlotBlock<I> {})
+  spec original = function
+  block_count = function.blocks.size
+  initial_slots = plan.initial_slots(take function.initial_values)
+  var blocks = List<SlotBlock<I>>(), detours = List<SlotBlock<I>>()
   for index, block in take function.blocks {
-    source = Block { index: u32(index) }
-    if not dominance.is_reachable(source) { continue }
-
-    var steps = plan.steps_for(take block.statements), successors = take block.successors
-    if successors is [target] {
-      steps.append(plan.copy_steps<I>(source, target))
-    } else {
-      plan.divert(source, edit successors, edit blocks)
+    invariant blocks.size == index and every here: Block {
+      if here.index < index and dominance.has_position(here.index) {
+        plan.is_layout(original.blocks[here.index], here, blocks[here.index], block_count, detours)
+      }
     }
 
-    blocks[index] = SlotBlock { steps, successors }
+    source = Block { index: u32(index) }
+    if dominance.is_reachable(source) {
+      blocks.push(plan.lay_out_block(block, source, block_count, edit detours))
+    } else {
+      blocks.push(SlotBlock {})
+    }
   }
 
+  blocks.append(detours)
   SlotFunction { slot_count: plan.slot_count, slots: plan.slots, initial_slots, blocks }
 }
 
-fn Plan.steps_for<I: Instruction>(self, take statements: List<Statement<I>>) -> List<SlotStep<I>> {
-  var steps = List<SlotStep<I>>()
-  for statement in take statements {
-    var instruction = take statement.instruction
-    instruction.rewrite_operands(operand => @slots[operand])
-    steps.push(:run(@slots[statement.value], instruction))
+fn Plan.initial_slots<V: Owned>(self, take values: List<InitialValue<V>>) -> List<InitialSlot<V>> {
+  claim lists_initial_values(result, old values, @slots)
+
+  var listed = List<InitialSlot<V>>()
+  for initial in take values {
+    listed.push(InitialSlot { slot: @slots[initial.value], variable: initial.variable })
   }
 
+  listed
+}
+
+// `detours` has the new blocks, which are numbered from `block_count`.
+fn Plan.lay_out_block<V: Owned, I: Instruction>(
+  self,
+  take block: BasicBlock<V, I>,
+  source: Block,
+  block_count: Size,
+  edit detours: List<SlotBlock<I>>,
+) -> SlotBlock<I> {
+  claim @is_layout(old block, source, result, block_count, detours)
+  claim keeps_detours(detours, old detours)
+
+  var steps = @steps_for(take block.statements)
+  if block.successors is [target] {
+    steps.append(@copy_steps<I>(source, target))
+    return SlotBlock { steps, successors: [target] }
+  }
+
+  SlotBlock { steps, successors: @divert(source, block.successors, block_count, edit detours) }
+}
+
+fn Plan.steps_for<I: Instruction>(self, take statements: List<Statement<I>>) -> List<SlotStep<I>> {
+  claim result.size == old statements.size
+  claim starts_with_statements(result, old statements, @slots)
+
+  var steps = List<SlotStep<I>>()
+  for statement in take statements { steps.push(@step_for(statement)) }
   steps
 }
 
+fn Plan.step_for<I: Instruction>(self, take statement: Statement<I>) -> SlotStep<I> {
+  claim is_step_for(result, old statement, @slots)
+
+  statement.instruction.rewrite_operands(operand => @slot_of(operand))
+  :run(@slot_of(statement.value), statement.instruction)
+}
+
+fn Plan.slot_of(self, value: Value) -> Slot {
+  claim @slots.get(value) == result
+
+  @slots.get(value) else panic("`rewrite_operands` gave a value that `operands` leaves out")
+}
+
 fn Plan.copy_steps<I: Instruction>(self, source: Block, target: Block) -> List<SlotStep<I>> {
+  claim ends_with_copies(result, 0, @copies_on(source, target))
+
   @copies_on(source, target).map(each => SlotStep<I>.copy(each))
 }
 
@@ -140,17 +191,29 @@ fn Plan.copy_steps<I: Instruction>(self, source: Block, target: Block) -> List<S
 fn Plan.divert<I: Instruction>(
   self,
   source: Block,
-  edit successors: List<Block>,
-  edit blocks: List<SlotBlock<I>>,
-) {
-  var detours = Map<Block, Block>()
-  for edit target in successors {
-    if not @copies.has((source, target)) { continue }
-    if not detours.has(target) {
-      detours[target] = Block { index: u32(blocks.size) }
-      blocks.push(SlotBlock { steps: @copy_steps<I>(source, target), successors: [target] })
+  targets: [Block],
+  block_count: Size,
+  edit detours: List<SlotBlock<I>>,
+) -> List<Block> {
+  claim keeps_detours(detours, old detours)
+  claim result.size == targets.size
+    and every at, target in targets { @leads_to(source, result[at], target, block_count, detours) }
+
+  var successors = List<Block>(), added = Map<Block, Block>()
+  for done, target in targets {
+    invariant successors.size == done and every at in 0..done {
+      @leads_to(source, successors[at], targets[at], block_count, detours)
     }
 
-    target = detours[target]
+    invariant every to, next in added { @leads_to(source, next, to, block_count, detours) }
+
+    if @copies.has((source, target)) and not added.has(target) {
+      added[target] = Block { index: u32(block_count + detours.size) }
+      detours.push(SlotBlock { steps: @copy_steps<I>(source, target), successors: [target] })
+    }
+
+    successors.push(added.get(target) else target)
   }
+
+  successors
 }

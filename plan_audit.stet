@@ -12,17 +12,16 @@ type Holdings = Map<Slot, Value>
 
 fn Plan.audit<V: Owned, I: Instruction>(self, function: Function<V, I>, dominance: Dominance)
     fails PlanFlaw {
-  if @carried[entry.index].first() is some(value) { fail :not_in_its_slot(value) }
+  proved require function.blocks.size > 0 and dominance.has_position(0)
+  claim if succeeds { @is_sound(function, dominance) }
 
   for index, block in function.blocks {
     source = Block { index: u32(index) }
     if not dominance.is_reachable(source) { continue }
 
     var held = @held_at_start(function, source)
-    @check_statements(block.statements, edit held)
-    for target in Set.of(block.successors) {
-      @check_jump(source, target, function.blocks[target.index].merges, held)
-    }
+    @check_statements(function, source, edit held)
+    for target in Set.of(block.successors) { @check_jump(function, source, target, held) }
   }
 }
 
@@ -32,6 +31,10 @@ fn Plan.held_at_start<V: Owned, I: Instruction>(
   function: Function<V, I>,
   here: Block,
 ) -> Holdings fails PlanFlaw {
+  proved require here.index < function.blocks.size
+  claim if succeeds { @is_true_of(result, function, here, 0) }
+  claim if succeeds and here == entry { @parts_initial_values(function.initial_values) }
+
   if here == entry { return @held_initially(function.initial_values) }
 
   var held = Holdings()
@@ -45,8 +48,19 @@ fn Plan.held_at_start<V: Owned, I: Instruction>(
 
 fn Plan.held_initially<V: Owned>(self, initial_values: [InitialValue<V>]) -> Holdings
     fails PlanFlaw {
+  claim if succeeds { @parts_initial_values(initial_values) }
+  claim if succeeds {
+    every _, value in result {
+      any initial in initial_values { initial.value == value }
+    }
+  }
+
   var held = Holdings()
-  for initial in initial_values {
+  for done, initial in initial_values {
+    invariant @parts_initial_values(initial_values[..done]) and every at in 0..done {
+      @slots.get(initial_values[at].value) is some(taken) and held.has(taken)
+    }
+
     slot = @slots[initial.value]
     if held.has(slot) { fail :overwritten(slot) }
     @define(initial.value, edit held)
@@ -55,9 +69,21 @@ fn Plan.held_initially<V: Owned>(self, initial_values: [InitialValue<V>]) -> Hol
   held
 }
 
-fn Plan.check_statements<I: Instruction>(self, statements: [Statement<I>], edit held: Holdings)
-    fails PlanFlaw {
-  for statement in statements {
+fn Plan.check_statements<V: Owned, I: Instruction>(
+  self,
+  function: Function<V, I>,
+  here: Block,
+  edit held: Holdings,
+) fails PlanFlaw {
+  proved require here.index < function.blocks.size and @is_true_of(held, function, here, 0)
+  claim if succeeds {
+    @has_operands(function, here)
+      and @is_true_of(held, function, here, function.blocks[here.index].statements.size)
+  }
+
+  for done, statement in function.blocks[here.index].statements {
+    invariant @is_true_of(held, function, here, done)
+
     for operand in statement.instruction.operands() {
       if not @is_held(operand, held) { fail :not_in_its_slot(operand) }
     }
@@ -76,22 +102,41 @@ fn Plan.is_held(self, value: Value, held: Holdings) -> Bool {
   @slots.get(value) is some(slot) and (held.get(slot) == value or @owners.get(slot) == value)
 }
 
-// `held` is for the end of the source's statements.
-fn Plan.check_jump<V: Owned>(self, source: Block, target: Block, merges: [Merge<V>], held: Holdings)
-    fails PlanFlaw {
-  origins = @origins(source, target)
+fn Plan.check_jump<V: Owned, I: Instruction>(
+  self,
+  function: Function<V, I>,
+  source: Block,
+  target: Block,
+  held: Holdings,
+) fails PlanFlaw {
+  proved require source.index < function.blocks.size
+  proved require @is_true_of(held, function, source, function.blocks[source.index].statements.size)
+  claim if succeeds { @is_sound_jump(function, source, target) }
+
+  origins = @origins(@copies_on(source, target))
   for value in @carried[target.index] { @check_arrives(value, @slots[value], origins, held) }
-  for merge in merges {
+  for merge in function.blocks[target.index].merges {
     if @slots.get(merge.value) is some(slot) {
       @check_arrives(merge.inputs[source], slot, origins, held)
     }
   }
 }
 
-// For each slot that a jump's copies write, the slot whose old contents it ends up with.
-fn Plan.origins(self, source: Block, target: Block) -> Map<Slot, Slot> fails PlanFlaw {
+// For each slot that the copies write, the slot whose old contents it ends up with.
+fn Plan.origins(self, copies: [SlotCopy]) -> Map<Slot, Slot> fails PlanFlaw {
+  claim if succeeds {
+    every slot: Slot {
+      (result.get(slot) else slot) == origin_of(copies, copies.size, slot)
+        and not (result.has(slot) and @owners.has(slot))
+    }
+  }
+
   var origins = Map<Slot, Slot>()
-  for each in @copies_on(source, target) {
+  for done, each in copies {
+    invariant every slot: Slot {
+      (origins.get(slot) else slot) == origin_of(copies, done, slot)
+    }
+
     if @owners.has(each.to) { fail :overwritten(each.to) }
     origins[each.to] = origins.get(each.from) else each.from
   }

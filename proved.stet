@@ -1,7 +1,7 @@
 // A generic function is proved for the types that the package gives it, so this file gives it some.
 // It has no "pub module" line, so the package's users can't import it.
 
-import ./ssa { Block, Builder, Built, Function, Instruction, Value }
+import ./ssa { Block, Builder, Built, Function, Instruction, SlotFunction, Value }
 
 // An instruction with any operands at all, which is all that the package can see of one.
 pub data AnyInstruction { arguments: List<Value> }
@@ -28,6 +28,12 @@ pub fn verify_and_take_value(edit function: Function<Int, AnyInstruction>) -> Va
 
   function.verify()
   function.new_value()
+}
+
+pub fn convert(take function: Function<Int, AnyInstruction>) -> SlotFunction<Int, AnyInstruction> {
+  claim if succeeds { (old function).is_valid() }
+
+  function.into_slots()
 }
 
 pub type Call =

@@ -3,8 +3,9 @@
 pub module
 
 part assembly, audit, builder, promises, reporting, tracing, validity, verifier
-part conversion, plan_audit, slots
+part conversion, conversion_promises, plan_audit, slots
 part proofs/builder_lemmas, proofs/reporting_lemmas, proofs/tracing_lemmas, proofs/verifier_lemmas
+part proofs/conversion_lemmas
 
 import ./block_tables { BlockMap, BlockSet }
 import ./copies { in_sequence }

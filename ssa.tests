@@ -117,11 +117,13 @@ test "the audit finds a value that a block needs, and that its jumps weren't che
   expect audit_plan(plan, function) fails :not_in_its_slot(_)
 }
 
-test "the audit finds a value that's said to be there before the entry" {
-  function = counting_loop()
+test "the audit finds a value that's used before it's defined, whatever the plan says is there" {
+  var function = swapping_loop()
   var plan = plan_for(function)
+  dominance = function.verified_tables().scopes.dominance
+  function.blocks[0].statements[0] = statement(1, [1])
   plan.carried[0].push(v(1))
-  expect audit_plan(plan, function) fails :not_in_its_slot(v(1))
+  expect plan.audit(function, dominance) fails :not_in_its_slot(v(1))
 }
 
 test "the audit finds a statement or a copy that writes to a slot with an owner" {
