@@ -388,7 +388,6 @@ proof fn held_value_is_in_its_slot<V: Owned, I: Instruction>(
       value
     }
 
-    prove plan.brings(original, source, here, input, slot)
     copies = plan.copies_on(source, here)
     held_value_is_in_its_slot(
       converted,
@@ -438,7 +437,6 @@ proof fn audit_suffices<V: Owned, I: Instruction>(
             )
         }
       } by {
-        prove plan.holds(original, path[path.size - 1], done, operand)
         if plan.slots.get(operand) is some(slot) {
           held_value_is_in_its_slot(converted, original, plan, dominance, path, done, operand, slot)
         }
