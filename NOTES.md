@@ -64,3 +64,5 @@ There are none.
 - The verifier takes 16 bytes for each number below `value_count`, used or not: 2.1 GB for a
   one-block function whose values are numbered by address (0x8048000).
 - A function of 100,000 blocks and 50 variables, or a merge of 100,000 inputs, converts in seconds.
+- Converting needs memory for each block in which a merge, or a value that shares its slot, is live:
+  750 MB for 4,000 constants from the entry that are each merged in one of 4,000 `if`s.
