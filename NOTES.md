@@ -1,7 +1,10 @@
 # Notes
 
 ## Open questions about the spec
-There are none.
+1. Should `drop_jumps` remove a merge that's left with just one value, as after `if false`? The
+   ticket only says that a merge loses inputs, but keeping it would break rules 4 and 5. So it's
+   removed, and its uses get that value. The same goes for one that you made by hand, even if it
+   lost no input.
 
 ## Rules that must always hold
 1. Along any path from the entry, a read gives the value that an ordinary variable would hold.
@@ -17,10 +20,14 @@ There are none.
 8. A finished function has every described jump and statement that can run, in order.
 9. Finishing fails with `OutOfScope` exactly when some path reaches a use of a value without passing
    the block that it came from.
-10. A variable gets an initial value exactly when one of its reads is uninitialised.
+10. A variable gets an initial value exactly when one of its reads is uninitialised. It keeps that
+    value when jumps are dropped.
 11. Along any path from the entry, a function that's converted to slots runs the same instructions in
     the same order, and each gets the same values as before.
 12. Code that can't run causes no slot, copy or new block.
+13. Along any path that's left once jumps are dropped, a function runs the same instructions in the
+    same order, and each gets the same values as before. The verifier accepts it.
+14. A call of `drop_jumps` that fails changes nothing.
 
 ## Other rules
 - A copy of an uninitialised value isn't reported again. After `y = x`, where x was never written,
@@ -58,6 +65,21 @@ There are none.
   jumps from one source to one target share that block, and a jump without copies gets none.
 - New blocks are numbered after the old ones, by source and then by position among its successors.
 
+## Rules of dropping jumps
+- It takes any function that the verifier accepts. Any other fails with the verifier's violation.
+  Otherwise it fails with the first listed jump whose block or position doesn't exist, if any.
+- Positions count from 0, among the successors as they stand before the call. The list's order and
+  repeats make no difference to the result. A jump from a block that can't be reached may be listed.
+- The other successors keep their order and any repeats.
+- Every block that then can't be reached is left empty, with no jumps, even if it couldn't be before.
+- A merge loses its input for each block that no longer jumps to the merge's block.
+- Then each merge, or group of merges, that takes in only one value is removed, and its uses get that
+  value, even if no jump was listed. Other merges stay, used or not, with their inputs in order.
+- Blocks and the remaining values keep their numbers, and `value_count` and the initial values stay.
+  So does an instruction that stood for the branch.
+- `built.resolve` and the lists in `built` still describe the function as it was finished. The call
+  returns what stands for each merge that it removed from a block that can still be reached.
+
 ## Limits
 - Building needs memory for each block that a variable is live in: 4.6 GB for 8,000 variables across
   8,000 `if`s, though no merge is needed.
@@ -66,3 +88,4 @@ There are none.
 - A function of 100,000 blocks and 50 variables, or a merge of 100,000 inputs, converts in seconds.
 - Converting needs memory for each block in which a merge, or a value that shares its slot, is live:
   750 MB for 4,000 constants from the entry that are each merged in one of 4,000 `if`s.
+- Tens of thousands of jumps are dropped from a function of 100,000 blocks in seconds at most.
