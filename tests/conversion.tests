@@ -1,100 +1,7 @@
 // The conversion to slots, on small programs that can be run.
 import ssa { Block, Builder, Function, Instruction, SlotFunction, Use, Value, entry }
-import ./helpers { b, counting_loop, statement, v }
-
-// A branch goes to its block's first successor if its value isn't 0. A choice takes its successor
-// from the choices that the run was given.
-type Op =
-  | constant(Int)
-  | add(Value, Value)
-  | less(Value, Value)
-  | print(Value)
-  | branch(Value)
-  | choice
-
-Op is Instruction {
-  fn operands(self) -> List<Value> {
-    match self {
-      :constant(_) | :choice => []
-      :add(left, right) | :less(left, right) => [left, right]
-      :print(value) | :branch(value) => [value]
-    }
-  }
-
-  fn rewrite_operands(edit self, replacement: pure fn(Value) -> Value) {
-    match self {
-      :constant(_) | :choice => {}
-      :add(left, right) => self = :add(replacement(left), replacement(right))
-      :less(left, right) => self = :less(replacement(left), replacement(right))
-      :print(value) => self = :print(replacement(value))
-      :branch(value) => self = :branch(replacement(value))
-    }
-  }
-}
-
-type Script = Builder<Text, Op>
-
-// Returns what's printed.
-fn run(function: SlotFunction<Text, Op>, choices: [Int] = [], initial: [Int] = []) -> List<Int> {
-  var slots = Map.of(function.initial_slots, each => (each.slot, 0))
-  for at, number in initial { slots[function.initial_slots[at].slot] = number }
-
-  var printed = List<Int>(), here = entry, chosen = 0
-  loop {
-    var way = 0
-    for step in function.blocks[here.index].steps {
-      match step {
-        :copy(each) => slots[each.to] = slots[each.from]
-        :run(slot, :constant(number)) => slots[slot] = number
-        :run(slot, :add(left, right)) => slots[slot] = slots[left] + slots[right]
-        :run(slot, :less(left, right)) => slots[slot] = Int(slots[left] < slots[right])
-        :run(_, :print(value)) => printed.push(slots[value])
-        :run(_, :branch(value)) => way = Int(slots[value] == 0)
-        :run(_, :choice) => {
-          way = choices[chosen]
-          chosen += 1
-        }
-      }
-    }
-
-    here = function.blocks[here.index].successors.get(way) else return printed
-  }
-}
-
-// The number of copies in each block.
-fn copies(function: SlotFunction<Text, Op>) -> List<Int> {
-  function.blocks.map(block => block.steps.count(step => step is :copy(_)))
-}
-
-fn script_of(block_count: Int) -> Script {
-  var script = Script.new()
-  for _ in 1..block_count { _ = script.add_block() }
-  script
-}
-
-fn set(edit script: Script, block: Int, variable: Str, op: Op) {
-  script.write(b(block), variable, script.append(b(block), op))
-}
-
-fn print(edit script: Script, block: Int, variable: Str) {
-  _ = script.append(b(block), :print(script.read(b(block), variable)))
-}
-
-fn end(edit script: Script, block: Int, targets: [Int], op: Op? = none) {
-  if op is some(last) { _ = script.append(b(block), last) }
-  for target in targets { script.jump(b(block), b(target)) }
-}
-
-// x = 1; if … { x = 2 }; print x. The constants are v0 and v2.
-fn arm_and_join() -> Function<Text, Op> {
-  var script = script_of(3)
-  set(edit script, 0, "x", :constant(1))
-  end(edit script, 0, [1, 2], :choice)
-  set(edit script, 1, "x", :constant(2))
-  end(edit script, 1, [2])
-  print(edit script, 2, "x")
-  script.finish().function
-}
+import ./helpers { Ticket, b, counting_loop, statement, v }
+import ./scripts { Op, Script, arm_and_join, copies, end, print, run, script_of, set }
 
 test "a merge shares one slot with both of its inputs" {
   function = arm_and_join()
@@ -247,18 +154,6 @@ test "a listing shows every step and jump" {
       v3 = op(v2, v1)
 
     """
-}
-
-unique type Ticket { seat: Value? }
-
-Ticket is Instruction {
-  fn operands(self) -> List<Value> {
-    if @seat is some(value) { [value] } else { [] }
-  }
-
-  fn rewrite_operands(edit self, replacement: pure fn(Value) -> Value) {
-    @seat = @seat.map(value => replacement(value))
-  }
 }
 
 test "instructions that can't be copied are moved into the result" {

@@ -1,4 +1,4 @@
-// An instruction type for the tests, and short ways to write a function by hand.
+// Instruction types for the tests, and short ways to write a function by hand.
 import ssa {
   BasicBlock, Block, Builder, Function, InitialValue, Instruction, Merge, Statement, Value,
 }
@@ -15,6 +15,19 @@ pub Op is Instruction {
 
 pub Op is Shown {
   fn text(self) -> Text { "op({@arguments.map(argument => "{argument}").join(", ")})" }
+}
+
+// An instruction that can't be copied.
+pub unique type Ticket { pub seat: Value? }
+
+pub Ticket is Instruction {
+  fn operands(self) -> List<Value> {
+    if @seat is some(value) { [value] } else { [] }
+  }
+
+  fn rewrite_operands(edit self, replacement: pure fn(Value) -> Value) {
+    @seat = @seat.map(value => replacement(value))
+  }
 }
 
 pub fn b(index: Int) -> Block { Block { index: u32(index) } }
