@@ -1,0 +1,64 @@
+// Drops jumps that are never taken, along with the code and the merges that only they called for.
+
+part of ssa
+
+// Names a jump by its position among its source's successors, counted from 0.
+pub data Jump { source: Block, position: Int }
+
+pub data NoSuchJump { jump: Jump }
+
+pub NoSuchJump is Shown {
+  fn text(self) -> Text {
+    "there's no jump from {@jump.source} at position {@jump.position}"
+  }
+}
+
+// Drops the jumps, which are named as they stand before the call, and empties the blocks that then
+// can't be reached. An instruction that stood for a branch is left for you to change.
+//
+// It fails as `verify` would, or else with the first listed jump that doesn't exist. A call that
+// fails changes nothing.
+pub fn Function.drop_jumps(edit self, jumps: [Jump]) fails Violation | NoSuchJump {
+  @verify()
+  for jump in jumps {
+    block = @blocks.get(jump.source.index) else fail NoSuchJump { jump }
+    if not 0 <= jump.position < block.successors.size { fail NoSuchJump { jump } }
+  }
+
+  _ = @cut(Set.of(jumps)) catch violation {
+    panic("dropping jumps made a wrong function: {violation}")
+  }
+}
+
+// Takes out the jumps, the code that then can't run, and the merges' inputs for both.
+fn Function.cut(edit self, dropped: Set<Jump>) -> Tables fails Violation {
+  for index, edit block in @blocks {
+    block.successors = kept_successors(Block { index: u32(index) }, block.successors, dropped)
+  }
+
+  dominance = Dominance.of(@predecessors())
+  for index, edit block in @blocks {
+    if not dominance.is_reachable(Block { index: u32(index) }) { block = BasicBlock {} }
+  }
+
+  predecessors = @predecessors()
+  for index, edit block in @blocks { keep_inputs_for(edit block.merges, predecessors[index]) }
+
+  @verified_tables(dominance)
+}
+
+fn kept_successors(source: Block, successors: [Block], dropped: Set<Jump>) -> List<Block> {
+  var kept = List<Block>()
+  for position, target in successors {
+    if not dropped.has(Jump { source, position }) { kept.push(target) }
+  }
+
+  kept
+}
+
+fn keep_inputs_for<V: Owned>(edit merges: [Merge<V>], predecessors: [Block]) {
+  if merges.is_empty() { return }
+
+  sources = Set.of(predecessors)
+  for edit merge in merges { merge.inputs.retain((source, _) => sources.has(source)) }
+}

@@ -1,0 +1,126 @@
+// Dropping jumps, from small programs.
+import ssa { BasicBlock, Builder, Function, Jump, NoSuchJump, Use, Violation, entry }
+import ./helpers { Ticket, b, v }
+import ./scripts { Op, copies, end, print, run, script_of, set }
+
+fn jump(source: Int, position: Int) -> Jump { Jump { source: b(source), position } }
+
+// Lists the inputs of a block's only merge, by their blocks' and values' numbers.
+fn inputs_in(function: Function<Text, Op>, block: Int) -> List<(Int, Int)> {
+  [merge] = function.blocks[block].merges else panic("the block has one merge")
+  merge.inputs.map((source, input) => (Int(source.index), Int(input.index)))
+}
+
+// b1, b2 and b3 set x to 1, 2 and 3, which are v1, v2 and v3. Then b4 prints it.
+fn three_arms() -> Function<Text, Op> {
+  var script = script_of(5)
+  end(edit script, 0, [1, 2, 3], :choice)
+  for arm in 1..=3 {
+    set(edit script, arm, "x", :constant(arm))
+    end(edit script, arm, [4])
+  }
+
+  print(edit script, 4, "x")
+  script.finish().function
+}
+
+test "an arm whose jump is dropped is left empty, and the merge loses its input" {
+  var function = three_arms()
+  function.drop_jumps([jump(0, 1)])
+  expect function.blocks[0].successors == [b(1), b(3)]
+  expect function.blocks[2] == BasicBlock {}
+  expect inputs_in(function, 4) == [(1, 1), (3, 3)]
+  expect [0, 1].map(way => run(function.into_slots(), [way])) == [[1], [3]]
+}
+
+test "a merge keeps its input while a repeat of the jump is left" {
+  var script = script_of(3)
+  set(edit script, 0, "x", :constant(1))
+  end(edit script, 0, [2, 1, 2])
+  set(edit script, 1, "x", :constant(2))
+  end(edit script, 1, [2])
+  print(edit script, 2, "x")
+
+  var function = script.finish().function
+  function.drop_jumps([jump(0, 0)])
+  expect function.blocks[0].successors == [b(1), b(2)]
+  expect inputs_in(function, 2) == [(0, 0), (1, 1)]
+}
+
+test "positions are as they stood before the call, and a jump that's listed twice goes once" {
+  var script = script_of(4)
+  set(edit script, 0, "x", :constant(0))
+  end(edit script, 0, [3, 1, 3, 2])
+  for arm in 1..=2 {
+    set(edit script, arm, "x", :constant(arm))
+    end(edit script, arm, [3])
+  }
+
+  print(edit script, 3, "x")
+
+  var function = script.finish().function
+  function.drop_jumps([jump(0, 0), jump(0, 2), jump(0, 0)])
+  expect function.blocks[0].successors == [b(1), b(2)]
+  expect function.blocks[0].statements.map(statement => statement.instruction) == [:constant(0)]
+  expect inputs_in(function, 3) == [(1, 1), (2, 2)]
+}
+
+// n = 1; while true { n = n + n }; print n. The header is b1, the body b2 and the exit b3.
+fn doubling_loop() -> Function<Text, Op> {
+  var script = script_of(4)
+  set(edit script, 0, "n", :constant(1))
+  end(edit script, 0, [1])
+  end(edit script, 1, [2, 3], :branch(script.append(b(1), :constant(1))))
+  set(edit script, 2, "n", :add(script.read(b(2), "n"), script.read(b(2), "n")))
+  end(edit script, 2, [1])
+  print(edit script, 3, "n")
+  script.finish().function
+}
+
+test "a loop that loses its exit keeps its branch instruction and its merge" {
+  before = doubling_loop()
+  var function = copy before
+  function.drop_jumps([jump(1, 1)])
+  expect function.blocks[1] == BasicBlock { ..before.blocks[1], successors: [b(2)] }
+  expect function.blocks[3] == BasicBlock {}
+  expect inputs_in(function, 1) == [(0, 0), (2, 5)]
+  expect copies(function.into_slots()) == [0, 0, 0, 0]
+}
+
+test "the first jump that doesn't exist is named, and nothing is dropped" {
+  var function = three_arms()
+  expect function.drop_jumps([jump(0, 1), jump(0, 3), jump(9, 0)]) fails NoSuchJump {
+    jump: jump(0, 3),
+  }
+
+  expect function == three_arms()
+  expect "{NoSuchJump { jump: jump(0, 3) }}" == "there's no jump from b0 at position 3"
+}
+
+test "a block or a position that's out of range names no jump" {
+  var function = three_arms()
+  wrong = each(jump(5, 0), jump(4, 0), jump(0, -1), jump(0, Int.max_value()))
+  expect function.drop_jumps([wrong, jump(0, 3)]) fails NoSuchJump { jump: wrong }
+}
+
+test "an invalid function is refused first, even if dropping the jumps would mend it" {
+  var function = three_arms()
+  function.blocks[4].statements[0].instruction = :print(v(2))
+  before = function
+  use = Use { user: function.blocks[4].statements[0].value, operand: v(2) }
+  expect function.drop_jumps([jump(0, 0)]) fails Violation.not_dominated(use)
+  expect function.drop_jumps([jump(0, 0), jump(0, 2)]) fails Violation.not_dominated(use)
+  expect function.drop_jumps([jump(9, 0)]) fails Violation.not_dominated(use)
+  expect function == before
+}
+
+test "jumps can be dropped among instructions that can't be copied" {
+  var builder = Builder<Text, Ticket>.new()
+  after = builder.add_block()
+  builder.jump(entry, after)
+  _ = builder.append(after, Ticket { seat: none })
+
+  var built = builder.finish()
+  built.function.drop_jumps([jump(0, 0)])
+  expect built.function.blocks[1].statements.is_empty()
+}
