@@ -16,17 +16,24 @@ pub NoSuchJump is Shown {
 // Drops the jumps, which are named as they stand before the call, and empties the blocks that then
 // can't be reached. An instruction that stood for a branch is left for you to change.
 //
+// A merge, or a group of them, that's left with only one value is removed, and its uses get that
+// value. The result maps each such merge to its value, in case you keep tables of your own.
+//
 // It fails as `verify` would, or else with the first listed jump that doesn't exist. A call that
 // fails changes nothing.
-pub fn Function.drop_jumps(edit self, jumps: [Jump]) fails Violation | NoSuchJump {
+pub fn Function.drop_jumps(edit self, jumps: [Jump]) -> ignorable Map<Value, Value>
+    fails Violation | NoSuchJump {
   @verify()
   for jump in jumps {
     block = @blocks.get(jump.source.index) else fail NoSuchJump { jump }
     if not 0 <= jump.position < block.successors.size { fail NoSuchJump { jump } }
   }
 
-  _ = @cut(Set.of(jumps)) catch violation {
-    panic("dropping jumps made a wrong function: {violation}")
+  {
+    tables = @cut(Set.of(jumps))
+    @remove_needless_merges(tables)
+  } catch flaw {
+    panic("dropping jumps made a wrong function: {flaw}")
   }
 }
 
@@ -61,4 +68,31 @@ fn keep_inputs_for<V: Owned>(edit merges: [Merge<V>], predecessors: [Block]) {
 
   sources = Set.of(predecessors)
   for edit merge in merges { merge.inputs.retain((source, _) => sources.has(source)) }
+}
+
+// Returns the value that took the place of each.
+fn Function.remove_needless_merges(edit self, tables: Tables) -> Map<Value, Value> fails Violation {
+  replacements = needless_merges(@blocks)
+  for edit block in @blocks { replace_merges(edit block, replacements) }
+
+  _ = @verified_tables(tables.scopes.dominance)
+  replacements
+}
+
+fn replace_merges<V: Owned, I: Instruction>(
+  edit block: BasicBlock<V, I>,
+  replacements: Map<Value, Value>,
+) {
+  block.merges.retain(merge => not replacements.has(merge.value))
+  for edit merge in block.merges {
+    for _, edit input in merge.inputs { input = replaced(replacements, input) }
+  }
+
+  for edit statement in block.statements {
+    statement.instruction.rewrite_operands(operand => replaced(replacements, operand))
+  }
+}
+
+fn replaced(replacements: Map<Value, Value>, value: Value) -> Value {
+  replacements.get(value) else value
 }

@@ -52,7 +52,7 @@ pub fn resolve(edit lookup: Lookup, origins: [Origin], dominance: Dominance) -> 
   Resolution { definitions, survivors }
 }
 
-fn fill_subtree(edit definitions: [Value?], tree: Graph, top: u32, value: Value) {
+pub fn fill_subtree(edit definitions: [Value?], tree: Graph, top: u32, value: Value) {
   var stack: List<u32> = [top]
   while stack.pop() is some(node) {
     definitions[node] = value

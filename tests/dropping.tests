@@ -1,14 +1,14 @@
 // Dropping jumps, from small programs.
 import ssa { BasicBlock, Builder, Function, Jump, NoSuchJump, Use, Violation, entry }
-import ./helpers { Ticket, b, v }
-import ./scripts { Op, copies, end, print, run, script_of, set }
+import ./helpers { Ticket, b, counting_loop, merge, merge_count, statement, v }
+import ./scripts { Op, arm_and_join, copies, end, print, run, script_of, set }
 
 fn jump(source: Int, position: Int) -> Jump { Jump { source: b(source), position } }
 
 // Lists the inputs of a block's only merge, by their blocks' and values' numbers.
 fn inputs_in(function: Function<Text, Op>, block: Int) -> List<(Int, Int)> {
-  [merge] = function.blocks[block].merges else panic("the block has one merge")
-  merge.inputs.map((source, input) => (Int(source.index), Int(input.index)))
+  [only] = function.blocks[block].merges else panic("the block has one merge")
+  only.inputs.map((source, input) => (Int(source.index), Int(input.index)))
 }
 
 // b1, b2 and b3 set x to 1, 2 and 3, which are v1, v2 and v3. Then b4 prints it.
@@ -85,6 +85,69 @@ test "a loop that loses its exit keeps its branch instruction and its merge" {
   expect function.blocks[3] == BasicBlock {}
   expect inputs_in(function, 1) == [(0, 0), (2, 5)]
   expect copies(function.into_slots()) == [0, 0, 0, 0]
+}
+
+test "a merge that's left with one value is removed, and its uses get that value" {
+  (position, value, number) = each((0, v(0), 1), (1, v(2), 2))
+  var function = arm_and_join()
+  removed = function.blocks[2].merges[0].value
+  expect function.drop_jumps([jump(0, position)]) == Map.of_pairs([(removed, value)])
+  expect merge_count(function) == 0
+  expect function.blocks[2].statements[0].instruction == :print(value)
+  expect run(function.into_slots(), [0]) == [number]
+}
+
+test "a loop whose body never runs needs no merge" {
+  var function = doubling_loop()
+  function.drop_jumps([jump(1, 0)])
+  expect merge_count(function) == 0
+  expect function.blocks[3].statements[0].instruction == :print(v(0))
+}
+
+test "a loop that's cut off is left empty, though its blocks jump to each other" {
+  var function = doubling_loop()
+  expect function.drop_jumps([jump(0, 0)]).is_empty()
+  expect function.blocks[1..].all(block => block == BasicBlock {})
+}
+
+test "merges that are left passing one value round a loop with two ways in are removed" {
+  var script = script_of(4)
+  set(edit script, 0, "x", :constant(1))
+  set(edit script, 3, "x", :constant(2))
+  print(edit script, 2, "x")
+  end(edit script, 0, [1, 2])
+  end(edit script, 1, [2])
+  end(edit script, 2, [1, 3])
+  end(edit script, 3, [1])
+
+  var function = script.finish().function
+  expect function.drop_jumps([jump(2, 1)]).values() == [v(0), v(0)]
+  expect merge_count(function) == 0
+  expect function.blocks[2].statements[0].instruction == :print(v(0))
+}
+
+test "an initial value stays when nothing is left to use it" {
+  var script = script_of(3)
+  end(edit script, 0, [1, 2])
+  set(edit script, 1, "x", :constant(1))
+  end(edit script, 1, [2])
+  print(edit script, 2, "x")
+
+  before = script.finish_allowing_uninitialised().function
+  var function = copy before
+  function.drop_jumps([jump(0, 1)])
+  expect function.initial_values.size == 1 and function.initial_values == before.initial_values
+  expect function.blocks[2].statements[0].instruction == :print(v(0))
+}
+
+test "an empty list still clears the dead code and needless merges that were added by hand" {
+  var function = counting_loop()
+  function.value_count = 7
+  function.blocks.push(BasicBlock { statements: [statement(5, [])], successors: [b(3)] })
+  function.blocks[3].merges.push(merge(6, [(1, 2), (4, 5)]))
+  function.blocks[3].statements[0] = statement(4, [6])
+  function.drop_jumps([])
+  expect function.blocks == counting_loop().blocks + [BasicBlock {}]
 }
 
 test "the first jump that doesn't exist is named, and nothing is dropped" {
