@@ -37,6 +37,14 @@ pub fn Dominance.dominates(self, earlier: Block, later: Block) -> Bool {
   outer <= inner < @ends[outer]
 }
 
+// Whether both blocks can be reached, and `earlier` is first in an order that puts each block after
+// all its other dominators.
+pub fn Dominance.precedes(self, earlier: Block, later: Block) -> Bool {
+  @positions[earlier.index] is some(first)
+    and @positions[later.index] is some(second)
+    and first < second
+}
+
 fn proposed_tree(predecessors: [List<Block>]) -> Tree {
   backward = Graph.of(predecessors, (edit edges, sources) => {
     for source in sources { edges.add(source.index) }

@@ -71,12 +71,37 @@ fn keep_inputs_for<V: Owned>(edit merges: [Merge<V>], predecessors: [Block]) {
 }
 
 // Returns the value that took the place of each.
-fn Function.remove_needless_merges(edit self, tables: Tables) -> Map<Value, Value> fails Violation {
+fn Function.remove_needless_merges(edit self, tables: Tables) -> Map<Value, Value>
+    fails Flaw | Violation {
   replacements = needless_merges(@blocks)
+  for merge, _ in replacements { @check_replacement(merge, replacements, tables.scopes) }
   for edit block in @blocks { replace_merges(edit block, replacements) }
 
   _ = @verified_tables(tables.scopes.dominance)
+  for block in @blocks {
+    for merge in block.merges { check_is_needed(merge) }
+  }
+
   replacements
+}
+
+// All of a merge's inputs have to come to its replacement. That has to be defined in an earlier
+// block, or a loop could define it again between the merge and a use.
+fn Function.check_replacement(self, merge: Value, replacements: Map<Value, Value>, scopes: Scopes)
+    fails Flaw {
+  some(:merge(home, at)) = scopes.definitions[merge.index] else fail :replaced_statement(merge)
+  value = replaced(replacements, merge)
+  for _, input in @blocks[home.index].merges[at].inputs {
+    if replaced(replacements, input) != value { fail :wrong_value(home, value) }
+  }
+
+  is_earlier = match scopes.definitions[value.index] {
+    none => false
+    some(:initial(_)) => true
+    some(:merge(other, _)) | some(:statement(other, _)) => scopes.dominance.precedes(other, home)
+  }
+
+  if not is_earlier { fail :wrong_value(home, value) }
 }
 
 fn replace_merges<V: Owned, I: Instruction>(

@@ -1,5 +1,5 @@
 // The builder never gives the audit anything to find, so these tests spoil a finished function.
-// The later ones do the same to the conversion's plan.
+// The later ones do the same to the conversion's plan, and to the replacements for merges.
 import ./tests/helpers { Op, assign, b, connect, counting_loop, statement, v, with_blocks }
 
 // x = v0; loop { if … { x = v1 }; v2 = x }. The loop's header is b1, its arm is b2 and its join is
@@ -146,4 +146,26 @@ test "the audit finds two initial values in one slot" {
   slot = plan.slots[v(0)]
   plan.slots[v(6)] = slot
   expect audit_plan(plan, function) fails :overwritten(slot)
+}
+
+fn check_replacement(function: Function<Text, Op>, merge: Value, value: Value) {
+  scopes = function.verified_tables().scopes
+  function.check_replacement(merge, Map.of_pairs([(merge, value)]), scopes)
+}
+
+test "the check finds a replacement for a statement, or for a merge that takes in another value" {
+  var function = counting_loop()
+  expect check_replacement(function, v(3), v(1)) fails :replaced_statement(v(3))
+  expect check_replacement(function, v(2), v(1)) fails :wrong_value(b(1), v(1))
+
+  function.blocks[1].merges[0].inputs[b(2)] = v(2)
+  check_replacement(function, v(2), v(1))
+}
+
+test "the check finds a replacement that a loop defines again after the merge" {
+  var function = counting_loop()
+  scopes = function.verified_tables().scopes
+  function.blocks[1].merges[0].inputs[entry] = v(3)
+  replacements = Map.of_pairs([(v(2), v(3))])
+  expect function.check_replacement(v(2), replacements, scopes) fails :wrong_value(b(1), v(3))
 }
