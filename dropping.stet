@@ -23,6 +23,13 @@ pub NoSuchJump is Shown {
 // fails changes nothing.
 pub fn Function.drop_jumps(edit self, jumps: [Jump]) -> ignorable Map<Value, Value>
     fails Violation | NoSuchJump {
+  spec missing = jumps.first_where(each => (old self).lacks(each))
+
+  claim if fails { identical(self, old self) }
+  claim if fails NoSuchJump(mistake) { (old self).is_valid() and missing == mistake.jump }
+  claim if succeeds { (old self).is_valid() and missing is none }
+  claim if succeeds { @is_valid() and @has_no_merge_of_one_value() }
+
   @verify()
   for jump in jumps {
     block = @blocks.get(jump.source.index) else fail NoSuchJump { jump }
@@ -39,6 +46,8 @@ pub fn Function.drop_jumps(edit self, jumps: [Jump]) -> ignorable Map<Value, Val
 
 // Takes out the jumps, the code that then can't run, and the merges' inputs for both.
 fn Function.cut(edit self, dropped: Set<Jump>) -> Tables fails Violation {
+  claim if succeeds { @has_tables(result) }
+
   for index, edit block in @blocks {
     block.successors = kept_successors(Block { index: u32(index) }, block.successors, dropped)
   }
@@ -73,6 +82,9 @@ fn keep_inputs_for<V: Owned>(edit merges: [Merge<V>], predecessors: [Block]) {
 // Returns the value that took the place of each.
 fn Function.remove_needless_merges(edit self, tables: Tables) -> Map<Value, Value>
     fails Flaw | Violation {
+  proved require @has_tables(tables)
+  claim if succeeds { @is_valid() and @has_no_merge_of_one_value() }
+
   replacements = needless_merges(@blocks)
   for merge, _ in replacements { @check_replacement(merge, replacements, tables.scopes) }
   for edit block in @blocks { replace_merges(edit block, replacements) }

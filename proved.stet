@@ -1,7 +1,7 @@
 // A generic function is proved for the types that the package gives it, so this file gives it some.
 // It has no "pub module" line, so the package's users can't import it.
 
-import ./ssa { Block, Builder, Built, Function, Instruction, SlotFunction, Value }
+import ./ssa { Block, Builder, Built, Function, Instruction, Jump, SlotFunction, Value }
 
 // An instruction with any operands at all, which is all that the package can see of one.
 pub data AnyInstruction { arguments: List<Value> }
@@ -34,6 +34,12 @@ pub fn convert(take function: Function<Int, AnyInstruction>) -> SlotFunction<Int
   claim if succeeds { (old function).is_valid() }
 
   function.into_slots()
+}
+
+pub fn drop_jumps(edit function: Function<Int, AnyInstruction>, jumps: [Jump]) {
+  claim if succeeds { function.is_valid() } else { identical(function, old function) }
+
+  function.drop_jumps(jumps)
 }
 
 pub type Call =
