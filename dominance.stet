@@ -40,6 +40,8 @@ pub fn Dominance.dominates(self, earlier: Block, later: Block) -> Bool {
 // Whether both blocks can be reached, and `earlier` is first in an order that puts each block after
 // all its other dominators.
 pub fn Dominance.precedes(self, earlier: Block, later: Block) -> Bool {
+  claim result == @is_before(earlier.index, later.index)
+
   @positions[earlier.index] is some(first)
     and @positions[later.index] is some(second)
     and first < second
@@ -152,6 +154,14 @@ pub spec fn Dominance.encloses(self, outer: Int, inner: Int) -> Bool {
     and @positions[inner] is some(position)
     and root < @ends.size
     and root <= position < @ends[root]
+}
+
+pub spec fn Dominance.is_before(self, earlier: Int, later: Int) -> Bool {
+  0 <= earlier < @positions.size
+    and 0 <= later < @positions.size
+    and @positions[earlier] is some(first)
+    and @positions[later] is some(second)
+    and first < second
 }
 
 // Whether a run can start at the entry and go through these blocks in turn.

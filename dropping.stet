@@ -29,6 +29,7 @@ pub fn Function.drop_jumps(edit self, jumps: [Jump]) -> ignorable Map<Value, Val
   claim if fails NoSuchJump(mistake) { (old self).is_valid() and missing == mistake.jump }
   claim if succeeds { (old self).is_valid() and missing is none }
   claim if succeeds { @is_valid() and @has_no_merge_of_one_value() }
+  claim if succeeds { @is_what_remains_of(old self, Set.of(jumps), result) }
 
   @verify()
   for jump in jumps {
@@ -38,7 +39,10 @@ pub fn Function.drop_jumps(edit self, jumps: [Jump]) -> ignorable Map<Value, Val
 
   {
     tables = @cut(Set.of(jumps))
-    @remove_needless_merges(tables)
+    spec cut = self
+    replacements = @remove_needless_merges(tables)
+    proof stages_suffice(self, cut, old self, Set.of(jumps), replacements, tables)
+    replacements
   } catch flaw {
     panic("dropping jumps made a wrong function: {flaw}")
   }
@@ -46,7 +50,11 @@ pub fn Function.drop_jumps(edit self, jumps: [Jump]) -> ignorable Map<Value, Val
 
 // Takes out the jumps, the code that then can't run, and the merges' inputs for both.
 fn Function.cut(edit self, dropped: Set<Jump>) -> Tables fails Violation {
-  claim if succeeds { @has_tables(result) }
+  claim if succeeds {
+    @is_valid() and @has_tables(result) and @is_within(result.scopes)
+  }
+
+  claim if succeeds { @is_cut_from(old self, dropped, result.scopes.dominance) }
 
   for index, edit block in @blocks {
     block.successors = kept_successors(Block { index: u32(index) }, block.successors, dropped)
@@ -54,16 +62,24 @@ fn Function.cut(edit self, dropped: Set<Jump>) -> Tables fails Violation {
 
   dominance = Dominance.of(@predecessors())
   for index, edit block in @blocks {
+    invariant @is_cut_from(old self, dropped, dominance)
+
     if not dominance.is_reachable(Block { index: u32(index) }) { block = BasicBlock {} }
   }
 
   predecessors = @predecessors()
-  for index, edit block in @blocks { keep_inputs_for(edit block.merges, predecessors[index]) }
+  for index, edit block in @blocks {
+    invariant @is_cut_from(old self, dropped, dominance)
+
+    keep_inputs_for(edit block.merges, predecessors[index])
+  }
 
   @verified_tables(dominance)
 }
 
 fn kept_successors(source: Block, successors: [Block], dropped: Set<Jump>) -> List<Block> {
+  claim result == unlisted(source, successors, dropped)
+
   var kept = List<Block>()
   for position, target in successors {
     if not dropped.has(Jump { source, position }) { kept.push(target) }
@@ -73,6 +89,8 @@ fn kept_successors(source: Block, successors: [Block], dropped: Set<Jump>) -> Li
 }
 
 fn keep_inputs_for<V: Owned>(edit merges: [Merge<V>], predecessors: [Block]) {
+  claim only_lose_inputs(merges, old merges)
+
   if merges.is_empty() { return }
 
   sources = Set.of(predecessors)
@@ -84,6 +102,7 @@ fn Function.remove_needless_merges(edit self, tables: Tables) -> Map<Value, Valu
     fails Flaw | Violation {
   proved require @has_tables(tables)
   claim if succeeds { @is_valid() and @has_no_merge_of_one_value() }
+  claim if succeeds { @is_simplified_from(old self, result, tables.scopes) }
 
   replacements = needless_merges(@blocks)
   for merge, _ in replacements { @check_replacement(merge, replacements, tables.scopes) }
@@ -101,6 +120,8 @@ fn Function.remove_needless_merges(edit self, tables: Tables) -> Map<Value, Valu
 // block, or a loop could define it again between the merge and a use.
 fn Function.check_replacement(self, merge: Value, replacements: Map<Value, Value>, scopes: Scopes)
     fails Flaw {
+  claim if succeeds { @may_replace(merge, replacements, scopes) }
+
   some(:merge(home, at)) = scopes.definitions[merge.index] else fail :replaced_statement(merge)
   value = replaced(replacements, merge)
   for _, input in @blocks[home.index].merges[at].inputs {
@@ -120,14 +141,23 @@ fn replace_merges<V: Owned, I: Instruction>(
   edit block: BasicBlock<V, I>,
   replacements: Map<Value, Value>,
 ) {
-  block.merges.retain(merge => not replacements.has(merge.value))
-  for edit merge in block.merges {
-    for _, edit input in merge.inputs { input = replaced(replacements, input) }
-  }
+  claim is_replaced(block, old block, replacements)
 
-  for edit statement in block.statements {
-    statement.instruction.rewrite_operands(operand => replaced(replacements, operand))
-  }
+  block.merges.retain(merge => not replacements.has(merge.value))
+  for edit merge in block.merges { replace_inputs(edit merge, replacements) }
+  for edit statement in block.statements { replace_operands(edit statement, replacements) }
+}
+
+fn replace_inputs<V: Owned>(edit merge: Merge<V>, replacements: Map<Value, Value>) {
+  claim has_inputs_of(merge, old merge, replacements)
+
+  for _, edit input in merge.inputs { input = replaced(replacements, input) }
+}
+
+fn replace_operands<I: Instruction>(edit statement: Statement<I>, replacements: Map<Value, Value>) {
+  claim is_redirected(statement, old statement, replacements)
+
+  statement.instruction.rewrite_operands(operand => replaced(replacements, operand))
 }
 
 fn replaced(replacements: Map<Value, Value>, value: Value) -> Value {

@@ -6,7 +6,7 @@ part assembly, audit, builder, promises, reporting, tracing, validity, verifier
 part conversion, conversion_promises, plan_audit, slots
 part dropping, dropping_promises
 part proofs/builder_lemmas, proofs/reporting_lemmas, proofs/tracing_lemmas, proofs/verifier_lemmas
-part proofs/conversion_lemmas
+part proofs/conversion_lemmas, proofs/dropping_lemmas
 
 import ./block_tables { BlockMap, BlockSet }
 import ./copies { in_sequence }

@@ -55,6 +55,8 @@ type Tables { predecessors: List<List<Block>>, scopes: Scopes }
 fn Function.verified_tables(self, take known: Dominance? = none) -> Tables fails Violation {
   proved require if known is some(dominance) { fits_blocks(dominance, @blocks) }
   claim if succeeds { @is_valid() and @has_tables(result) }
+  claim if succeeds { @is_within(result.scopes) }
+  claim if succeeds and old known is some(given) { identical(result.scopes.dominance, given) }
 
   first = @blocks.first() else fail :no_entry
   if first.merges.first() is some(merge) { fail :merge_in_entry(merge.value) }

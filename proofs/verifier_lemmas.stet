@@ -58,6 +58,13 @@ spec fn Scopes.allows_statements<I: Instruction>(
   }
 }
 
+// Whether the verifier allowed each use.
+spec fn Function.is_within(self, scopes: Scopes) -> Bool {
+  every index, block in @blocks {
+    scopes.allows_merges(block.merges) and scopes.allows_statements(index, block.statements)
+  }
+}
+
 spec fn is_checked<V: Owned, I: Instruction>(
   block: BasicBlock<V, I>,
   index: Int,
