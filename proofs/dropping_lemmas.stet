@@ -21,11 +21,6 @@ spec fn Function.feeds_merges(self, path: [Block]) -> Bool {
   every merge in block.merges { path.size > 1 and merge.inputs.has(path[path.size - 2]) }
 }
 
-proof fn path_feeds_merges<V: Owned, I: Instruction>(function: Function<V, I>, path: [Block]) {
-  require function.has_plain_entry(), function.merges_match_predecessors(), function.is_path(path)
-  claim function.feeds_merges(path)
-}
-
 // Two values hold the same in a block if they did as it began, and it computes both or neither.
 proof fn block_keeps_content<V: Owned, I: Instruction>(
   after: Function<V, I>,
@@ -100,9 +95,6 @@ proof fn cut_adds_no_path<V: Owned, I: Instruction>(
 
   prove every step in 1..path.size { original.has_jump(path[step - 1], path[step].index) } by {
     passes_dominators(tables.scopes.dominance, tables.predecessors, path, step - 1, entry)
-    source = path[step - 1]
-    prove cut.blocks[source.index].successors.has(path[step])
-    prove unlisted(source, original.blocks[source.index].successors, jumps).has(path[step])
   }
 }
 
@@ -142,7 +134,6 @@ proof fn cut_keeps_content<V: Owned, I: Instruction>(
     cut_keeps_content(cut, original, jumps, tables, earlier, done, cut.passed_in(path, value))
   }
 
-  path_feeds_merges(cut, path)
   cut_passes_the_same(cut, original, path, value)
   block_keeps_content(cut, original, path, done, value, value)
 }
@@ -239,32 +230,6 @@ proof fn block_is_listed<V: Owned, I: Instruction>(
 ) {
   require function.has_definitions(scopes.definitions), here.index < function.blocks.size
   claim scopes.lists_block(function.blocks[here.index], here)
-
-  block = function.blocks[here.index]
-  prove every at, merge in block.merges { function.value_at(:merge(here, at)) == merge.value }
-  prove every at, statement in block.statements {
-    function.value_at(:statement(here, at)) == statement.value
-  }
-}
-
-proof fn passed_value_is_allowed<V: Owned, I: Instruction>(
-  function: Function<V, I>,
-  tables: Tables,
-  path: [Block],
-  value: Value,
-) {
-  require function.has_tables(tables), function.is_within(tables.scopes)
-  require function.is_path(path), function.feeds_merges(path), path.size > 1
-  require tables.scopes.allows(value, path[path.size - 1].index, 0)
-  claim tables.scopes.allows(
-    function.passed_in(path, value),
-    path[path.size - 2].index,
-    whole_block,
-  )
-
-  (source, here) = (path[path.size - 2], path[path.size - 1])
-  prove tables.predecessors[here.index].has(source)
-  prove tables.scopes.dominance.allows_jump(source.index, here.index)
 }
 
 // A value that may be used as a block begins has a stand-in that's passed the same.
@@ -289,12 +254,10 @@ proof fn stand_in_is_passed<V: Owned, I: Instruction>(
 
   block_is_listed(cut, scopes, here)
   prove is_replaced(after, before, replacements)
-  if replacements.has(value) {
-    prove cut.may_replace(value, replacements, scopes)
-    prove scopes.defines_before(other, here)
-    prove not merges_value(after.merges, other)
-    prove stand_in(replacements, cut.passed_in(path, value)) == other
-  }
+
+  // A replacement comes before its merge, which dominates this block, so it isn't defined again
+  // here.
+  prove if replacements.has(value) { scopes.defines_before(other, here) }
 }
 
 // Wherever a value may be used, its stand-in holds what it did.
@@ -319,11 +282,9 @@ proof fn stand_in_has_content<V: Owned, I: Instruction>(
   passes_dominators(tables.scopes.dominance, tables.predecessors, path, path.size - 1, entry)
   here = path[path.size - 1]
   if tables.scopes.definitions[value.index] is some(:statement(home, at)) and home == here {
-    prove other == value and cut.blocks[here.index].statements[at].value == value
     prove function.blocks[here.index].statements[at].value == value
   } else {
     if path.size > 1 {
-      passed_value_is_allowed(cut, tables, path, value)
       (earlier, input) = (path[..path.size - 1], cut.passed_in(path, value))
       stand_in_has_content(function, cut, replacements, tables, earlier, whole_block, input)
     }
@@ -352,7 +313,6 @@ proof fn stages_suffice<V: Owned, I: Instruction>(
     }
   } by {
     path = route.path
-    prove cut.is_path(path)
     passes_dominators(tables.scopes.dominance, tables.predecessors, path, path.size - 1, entry)
     cut_adds_no_path(cut, original, jumps, tables, path)
     prove every done, statement in original.blocks[path[path.size - 1].index].statements {
