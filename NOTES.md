@@ -4,7 +4,7 @@
 1. Should `drop_jumps` remove a merge that's left with just one value, as after `if false`? The
    ticket only says that a merge loses inputs, but keeping it would break rules 4 and 5. So it's
    removed, and its uses get that value. The same goes for one that you made by hand, even if it
-   lost no input.
+   lost no input. `built.resolve` may still name such a merge, so the call returns the replacements.
 
 ## Rules that must always hold
 1. Along any path from the entry, a read gives the value that an ordinary variable would hold.
