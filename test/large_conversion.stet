@@ -1,11 +1,14 @@
 // Converts large functions of several awkward shapes to slots, and prints how long each one takes.
-// It fails on deep recursion or quadratic work. An argument sets the size.
+// It fails on deep recursion, or quadratic work or memory. An argument sets the size.
 import ssa { Block, Builder, Function, Instruction, Value, entry }
 import tasks
 
 // At the usual size, quadratic work takes far longer than this limit, which leaves room for a much
 // slower machine.
 const cpu_per_unit = 150us
+
+// That's 1 GB at the usual size.
+const bytes_per_unit = 10_000
 
 data Op { operand: Value? = none }
 
@@ -31,6 +34,9 @@ type Shape =
   | distant_uses
   | hoisted_inputs
   | hoisted_out_of_loop
+  | fallbacks
+  | outer_joins_first
+  | inner_joins_first
 
 data Counts { slots: Int, copies: Int = 0, new_blocks: Int = 0 }
 
@@ -162,6 +168,44 @@ fn describe(edit script: Script, shape: Shape, size: Size) -> Counts {
       script.jump(join, header)
       Counts { slots: size + 2, copies: size }
     }
+    // Each arm of such a chain has `x = f() or K[i]`, so each constant overlaps just one other
+    // input.
+    :fallbacks => {
+      join = script.add_block()
+      for constant in List.filled_by(size / 2, _ => script.append(entry, Op {})) {
+        arm = block_after(edit script, [last])
+        set(edit script, arm, 0)
+        script.jump(arm, join)
+        fallback = block_after(edit script, [arm])
+        script.write(fallback, 0, constant)
+        script.jump(fallback, join)
+        last = block_after(edit script, [last])
+      }
+
+      use(edit script, join, 0)
+      Counts { slots: size / 2 + 2, copies: size / 2 }
+    }
+    // Each arm has `x = K[i]`, and each `if` has its own join. If the inner joins have the lower
+    // numbers, every constant shares a slot with its merge.
+    :outer_joins_first | :inner_joins_first => {
+      var arms = List<Block>()
+      for constant in List.filled_by(size * 33 / 100, _ => script.append(entry, Op {})) {
+        arms.push(block_after(edit script, [last]))
+        script.write(arms[arms.size - 1], 0, constant)
+        last = block_after(edit script, [last])
+      }
+
+      set(edit script, last, 0)
+      var joins = arms.map(_ => script.add_block())
+      if shape is :inner_joins_first { joins.reverse() }
+      for at, join in reverse joins {
+        for source in [arms[at], last] { script.jump(source, join) }
+        last = join
+      }
+
+      use(edit script, last, 0)
+      Counts { slots: arms.size + 1, copies: arms.size - 1 }
+    }
   }
 }
 
@@ -184,7 +228,7 @@ fn main() {
     none => 100_000
   }
 
-  limits = tasks.Limits { cpu: :total(1s + cpu_per_unit * size) }
+  limits = tasks.Limits { cpu: :total(1s + cpu_per_unit * size), memory: bytes_per_unit * size }
   for shape in Shape.all {
     start = Clock.monotonic()
     var script = Script.new()
