@@ -47,12 +47,17 @@ pub fn Dominance.precedes(self, earlier: Block, later: Block) -> Bool {
     and first < second
 }
 
-fn proposed_tree(predecessors: [List<Block>]) -> Tree {
+// Has an edge for each jump, from its source to its target.
+pub fn flow_graph(predecessors: [List<Block>]) -> Graph {
   backward = Graph.of(predecessors, (edit edges, sources) => {
     for source in sources { edges.add(source.index) }
   })
 
-  children = backward.reversed().dominators(entry.index).tree
+  backward.reversed()
+}
+
+fn proposed_tree(predecessors: [List<Block>]) -> Tree {
+  children = flow_graph(predecessors).dominators(entry.index).tree
   var tree = Tree { positions: List.filled(predecessors.size, none), blocks: [], parents: [] }
   var stack: List<(Size, Size)> = [(entry.index, 0)]
   while stack.pop() is some((block, parent)) {
@@ -92,7 +97,7 @@ fn confirm(tree: Tree, predecessors: [List<Block>]) -> Dominance? {
 }
 
 // Returns where each position's subtree ends, by stepping over its children's subtrees.
-fn subtree_ends(parents: [Size]) -> List<Size> {
+pub fn subtree_ends(parents: [Size]) -> List<Size> {
   claim result.size == parents.size
   claim every root in 0..parents.size { is_subtree(parents, result, root, result[root]) }
 
@@ -111,7 +116,7 @@ fn subtree_ends(parents: [Size]) -> List<Size> {
 }
 
 // Whether the positions root..end hold the parent and the whole subtree of each but the root.
-spec fn is_subtree(parents: [Size], ends: [Size], root: Int, end: Int) -> Bool {
+pub spec fn is_subtree(parents: [Size], ends: [Size], root: Int, end: Int) -> Bool {
   0 <= root < end <= parents.size
     and ends.size == parents.size
     and every inner in root + 1..end { root <= parents[inner] and ends[inner] <= end }

@@ -1,7 +1,7 @@
 // Tells whether a value is needed all through one of a range's blocks, from just the value's uses.
 // Making one takes a pass over the whole function, so it only pays if many values are asked about.
 
-import graph { Graph }
+import ./dominance { flow_graph }
 import ./liveness { Range }
 import ./ssa { Block, entry }
 
@@ -10,11 +10,7 @@ import ./ssa { Block, entry }
 pub type Shadow { let_in_at: List<Size?>, shaded_at: List<Size?> }
 
 pub fn Shadow.of(range: Range, predecessors: [List<Block>]) -> Shadow {
-  backward = Graph.of(predecessors, (edit edges, sources) => {
-    for source in sources { edges.add(source.index) }
-  })
-
-  flow = backward.reversed()
+  flow = flow_graph(predecessors)
   not_yet = List<Size?>.filled(predecessors.size, none)
   var shadow = Shadow { let_in_at: not_yet, shaded_at: not_yet }
 
