@@ -2,17 +2,20 @@
 // needed. No other value can share a slot, so no other is looked at. Here they're numbered from 0.
 
 import ./dominance { Dominance }
+import ./nesting { Nesting }
 import ./shadow { Shadow }
 import ./ssa { Block, Definition, Function, Instruction, Value, entry }
 
 pub type Liveness {
   // Each block's predecessors, without those that can't be reached.
   pub readonly predecessors: List<List<Block>>,
+  pub readonly nesting: Nesting,
   // A value's number is its position.
   pub readonly lives: Map<Value, Life>,
 }
 
-pub data Life { definition: Point, uses: List<Point> = [] }
+// Of the blocks that use the value, `last_user` is the last in the nesting's order.
+pub data Life { definition: Point, last_user: Block, uses: List<Point> = [] }
 
 // Initial values and merges are defined at step 0, and a block's statements follow from step 1.
 pub data Point { block: Block, step: u32 }
@@ -27,6 +30,15 @@ pub data Span { until: u32 = 0, from: u32 = end_step }
 
 // It leaves out the blocks in which the slot is free throughout.
 pub type Range = Map<Block, Span>
+
+// A value's range, as far as it's been found by going back from its uses toward its definition.
+// The span in its home is there from the start.
+pub data Trace { home: Block, range: Range = Range(), pending: Heap<Pending> = Heap() }
+
+// A point that the value has to get to, and the position of its block in the nesting's order.
+pub data Pending { position: Size, use: Point }
+
+fn is_later(one: Pending, other: Pending) -> Bool { one.position > other.position }
 
 // A step reads its operands before it's defined, so one part may end where another begins.
 pub fn Span.overlaps(self, other: Span) -> Bool {
@@ -54,6 +66,7 @@ pub fn Liveness.of<V: Owned, I: Instruction>(
 ) -> Liveness {
   var liveness = Liveness {
     predecessors: predecessors.map(sources => sources.filter(each => dominance.is_reachable(each))),
+    nesting: Nesting.of(predecessors),
     lives: Map(),
   }
 
@@ -109,44 +122,76 @@ fn Liveness.add_use(edit self, value: Value, use: Point, definitions: [Definitio
     :statement(block, at) => Point { block, step: u32(at + 1) }
   }
 
-  @lives.get_or_insert(value, Life { definition }).uses.push(use)
+  edit life = @lives.get_or_insert(value, Life { definition, last_user: use.block })
+  life.uses.push(use)
+  if @nesting.position(use.block) > @nesting.position(life.last_user) { life.last_user = use.block }
 }
 
 // Whether an instruction that can run uses this merge, directly or through other merges.
 pub fn Liveness.is_kept(self, merge: Value) -> Bool { @lives.has(merge) }
 
-// Finds where a value is needed, by going back from each use until it comes to the definition.
-pub fn Liveness.range(self, number: Size) -> Range {
+// If this is true, the value is needed all through the block. It takes no search, so it misses
+// some.
+pub fn Liveness.plainly_spans(self, number: Size, block: Block) -> Bool {
   life = @lives.value_at(number)
-  var range = Range(), pending = copy life.uses
-  while pending.pop() is some(use) {
-    edit span = range.get_or_insert(use.block, Span {})
-    is_home = use.block == life.definition.block
-    if is_home and life.definition.step > 0 {
-      span.from = life.definition.step
-      continue
-    }
+  @nesting.plainly_leads(block, life.last_user, life.definition.block)
+}
 
-    if span.until == 0 and not is_home {
-      for block in @predecessors[use.block.index] { pending.push(Point { block, step: end_step }) }
-    }
-
-    span.until = max(span.until, use.step)
+pub fn Liveness.begin_trace(self, number: Size) -> Trace {
+  life = @lives.value_at(number)
+  Point { block: home, step } = life.definition
+  var trace = Trace { home }, until: u32 = 0
+  for use in life.uses {
+    @add_pending(edit trace, use)
+    until = max(until, if use.block == home { use.step } else { end_step })
   }
 
-  range
+  trace.range[home] = if step > 0 { Span { from: step } } else { Span { until } }
+  trace
+}
+
+// Carries a trace on until it has every block from the position `floor` up, which has to be 0 or
+// one of the nesting's floors for its home. It stops early, and returns false, if what it adds
+// overlaps `rival`.
+pub fn Liveness.extend_trace(self, edit trace: Trace, floor: Size, rival: Range) -> Bool {
+  while trace.pending.peek() is some(next) and next.position >= floor {
+    Point { block, step } = next.use
+    trace.pending.pop(is_later)
+
+    edit span = trace.range.get_or_insert(block, Span {})
+    before = span.until
+    if step <= before { continue }
+
+    span.until = step
+    if before == 0 {
+      for source in @predecessors[block.index] {
+        @add_pending(edit trace, Point { block: source, step: end_step })
+      }
+    }
+
+    if is_taken(rival, block, Span { until: step }) { return false }
+  }
+
+  true
+}
+
+fn Liveness.add_pending(self, edit trace: Trace, use: Point) {
+  if use.block == trace.home { return }
+  trace.pending.push(Pending { position: @nesting.position(use.block), use }, is_later)
 }
 
 // Lists the chosen values that are needed as each block starts, apart from those that it defines.
 pub fn Liveness.live_on_entry(self, is_chosen: fn(Value) -> Bool) -> List<List<Value>> {
-  var live = List.filled(@predecessors.size, List<Value>())
-  for number in 0..@lives.size {
-    value = @lives.key_at(number)
+  var live = List.filled(@predecessors.size, List<Value>()), pending = List<Block>()
+  for value, life in @lives {
     if not is_chosen(value) { continue }
 
-    home = @lives.value_at(number).definition.block
-    for block, _ in @range(number) {
-      if block != home { live[block.index].push(value) }
+    for use in life.uses { pending.push(use.block) }
+    while pending.pop() is some(block) {
+      if block == life.definition.block or live[block.index].last() == value { continue }
+
+      live[block.index].push(value)
+      pending.extend(@predecessors[block.index])
     }
   }
 

@@ -1,13 +1,39 @@
-import random
+import random { Rng }
 import ./tests/drawn_functions { random_valid_function }
+
+fn Liveness.range(self, number: Size) -> Range {
+  var trace = @begin_trace(number)
+  expect @extend_trace(edit trace, 0, Range())
+  trace.range
+}
+
+fn random_liveness(edit rng: Rng) -> Liveness {
+  function = random_valid_function(edit rng)
+  predecessors = function.predecessors()
+  Liveness.of(function, predecessors, function.definitions(), Dominance.of(predecessors))
+}
+
+test "a trace that stops at a block's floor has all of that block" (seed: u64) {
+  var rng = random.new(seed)
+  for _ in 0..20 {
+    liveness = random_liveness(edit rng)
+    for number in 0..liveness.lives.size {
+      whole = liveness.range(number)
+      for _, other in liveness.lives {
+        block = other.definition.block
+        var trace = liveness.begin_trace(number)
+        expect liveness.extend_trace(edit trace, liveness.nesting.floor(block, trace.home), Range())
+        expect trace.range.get(block) == whole.get(block)
+        if liveness.plainly_spans(number, block) { expect whole[block] == Span { until: end_step } }
+      }
+    }
+  }
+}
 
 test "a shadow finds just the overlaps that tracing an input does" (seed: u64) {
   var rng = random.new(seed)
   for _ in 0..20 {
-    function = random_valid_function(edit rng)
-    predecessors = function.predecessors()
-    dominance = Dominance.of(predecessors)
-    liveness = Liveness.of(function, predecessors, function.definitions(), dominance)
+    liveness = random_liveness(edit rng)
     for other in 0..liveness.lives.size {
       range = liveness.range(other)
       shadow = Shadow.of(range, liveness.predecessors)

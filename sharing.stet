@@ -2,25 +2,33 @@
 //
 // Each merge tries each of its inputs once. Groups only grow, so two that overlapped when they were
 // tried still do at the end.
+//
+// If two values overlap, they do so where the later one is defined. So a group's first value, in
+// the nesting's order, is only traced back as far as the others. A constant from the entry then
+// costs nothing for the blocks on the way to its merge.
 
-import ./liveness { Liveness, Range, Span, is_taken }
+import ./liveness { Liveness, Range, Span, Trace, is_taken }
 import ./shadow { Shadow }
-import ./ssa { Block, Merge, Value }
+import ./ssa { Block, Merge, Value, entry }
 
 // It goes by the numbers that a Liveness gives to values.
 pub type Sharing {
   // A union-find forest. A group's leader is its own parent.
   parents: List<Size>,
-  // Where each leader's group is needed. It's empty until it's asked for.
-  ranges: List<Range>,
+  // By leader.
+  groups: List<Group>,
   // Pairs of leaders that overlap, so that two large groups are only compared once.
   clashes: Set<(Size, Size)>,
 }
 
+// The trace is the first value's, but its range also has the whole of each other's. That range is
+// empty until it's asked for.
+type Group { first: Size = 0, trace: Trace = Trace { home: entry } }
+
 pub fn Sharing.new(liveness: Liveness) -> Sharing {
   Sharing {
     parents: List.filled_by(liveness.lives.size, number => Size(number)),
-    ranges: List.filled(liveness.lives.size, Range()),
+    groups: List.filled(liveness.lives.size, Group {}),
     clashes: Set(),
   }
 }
@@ -28,31 +36,37 @@ pub fn Sharing.new(liveness: Liveness) -> Sharing {
 // Has a merge share with each input that it can, if it's kept.
 pub fn Sharing.add<V: Owned>(edit self, merge: Merge<V>, home: Block, liveness: Liveness) {
   number = liveness.lives.position(merge.value) else return
-  _ = @trace(@leader(number), liveness)
+  @begin(@leader(number), liveness)
 
   var shadow: Shadow? = none, traced = 0
   for source in liveness.predecessors[home.index] {
     input = liveness.lives.position(merge.inputs[source]) else panic("its inputs have numbers")
     (group, rival) = (@leader(number), @leader(input))
     pair = (min(group, rival), max(group, rival))
-    if group == rival or @clashes.has(pair) { continue }
+    if group == rival or liveness.plainly_spans(input, home) or @clashes.has(pair) { continue }
 
     // Inputs that cover more blocks than there are must be overlapping. Tracing each of a great
     // many would take quadratic time, so the group's shadow is used to turn them away instead.
     if traced > liveness.predecessors.size {
-      shadow = Shadow.of(@ranges[group], liveness.predecessors)
+      shadow = Shadow.of(@groups[group].trace.range, liveness.predecessors)
       traced = 0
     }
 
-    if @ranges[rival].is_empty()
+    if @size_of(rival) == 0
         and shadow is some(known)
-        and liveness.is_in_shadow(rival, @ranges[group], known) {
+        and liveness.is_in_shadow(rival, @groups[group].trace.range, known) {
       @clashes.add(pair)
       continue
     }
 
-    traced += @trace(rival, liveness)
-    if not @try_to_join(group, rival) { @clashes.add(pair) }
+    before = @size_of(group) + @size_of(rival)
+    @begin(rival, liveness)
+    is_first = @start_of(group, liveness) < @start_of(rival, liveness)
+    (early, late) = if is_first { (group, rival) } else { (rival, group) }
+    is_apart =
+      @groups.edit_two(early, late, (one, other) => are_apart(edit one, edit other, liveness))
+    traced += @size_of(group) + @size_of(rival) - before
+    if is_apart { @join(early, late) } else { @clashes.add(pair) }
   }
 }
 
@@ -67,23 +81,44 @@ fn Sharing.leader(self, number: Size) -> Size {
   at
 }
 
-// Finds a leader's range, if that isn't known yet, and returns the number of blocks that it took.
-fn Sharing.trace(edit self, leader: Size, liveness: Liveness) -> Size {
-  if not @ranges[leader].is_empty() { return 0 }
-  @ranges[leader] = liveness.range(leader)
-  @ranges[leader].size
+// The number of blocks that a leader's group has been traced through.
+fn Sharing.size_of(self, leader: Size) -> Size { @groups[leader].trace.range.size }
+
+fn Sharing.start_of(self, leader: Size, liveness: Liveness) -> Size {
+  liveness.nesting.position(@groups[leader].trace.home)
 }
 
-// Returns false if the groups overlap.
-fn Sharing.try_to_join(edit self, one: Size, other: Size) -> Bool {
-  // Only the smaller group is gone through, and only it changes its leader.
-  (small, large) = if @ranges[one].size < @ranges[other].size { (one, other) } else { (other, one) }
-  if @ranges[small].any((block, span) => is_taken(@ranges[large], block, span)) { return false }
+fn Sharing.begin(edit self, leader: Size, liveness: Liveness) {
+  if @size_of(leader) > 0 { return }
+  @groups[leader] = Group { first: leader, trace: liveness.begin_trace(leader) }
+}
 
-  for block, span in replace(edit @ranges[small], Range()) {
-    @ranges[large].get_or_insert(block, Span {}).include(span)
+// If they don't overlap, this leaves them traced far enough to be joined.
+fn are_apart(edit early: Group, edit late: Group, liveness: Liveness) -> Bool {
+  floor = liveness.nesting.floor(late.trace.home, early.trace.home)
+  not liveness.plainly_spans(early.first, late.trace.home)
+    and not overlap(early.trace.range, late.trace.range)
+    and liveness.extend_trace(edit early.trace, floor, late.trace.range)
+    and liveness.extend_trace(edit late.trace, 0, early.trace.range)
+}
+
+fn overlap(one: Range, other: Range) -> Bool {
+  if one.size < other.size {
+    one.any((block, span) => is_taken(other, block, span))
+  } else {
+    other.any((block, span) => is_taken(one, block, span))
+  }
+}
+
+// Only the smaller range is gone through, and only its group changes its leader.
+fn Sharing.join(edit self, early: Size, late: Size) {
+  (small, large) = if @size_of(early) < @size_of(late) { (early, late) } else { (late, early) }
+  var joined = replace(edit @groups[early], Group {}), added = replace(edit @groups[late], Group {})
+  if large == late { swap(edit joined.trace.range, edit added.trace.range) }
+  for block, span in added.trace.range {
+    joined.trace.range.get_or_insert(block, Span {}).include(span)
   }
 
+  @groups[large] = joined
   @parents[small] = large
-  true
 }
