@@ -8,9 +8,7 @@ pub fn Function.into_slots(take self) -> SlotFunction<V, I> fails Violation {
 
   tables = @verified_tables()
   plan = @plan(tables)
-  plan.audit(self, tables.scopes.dominance) catch flaw {
-    panic("the conversion made a wrong plan: {flaw}")
-  }
+  plan.audit(self, tables) catch flaw { panic("the conversion made a wrong plan: {flaw}") }
 
   spec (original, audited) = (self, plan)
   converted = lay_out(self, plan, tables.scopes.dominance)
@@ -24,32 +22,43 @@ type Plan {
   slots: Map<Value, Slot> = Map(),
   // By the jump's source and target. A jump that needs none is left out.
   copies: Map<(Block, Block), List<SlotCopy>> = Map(),
-  // The rest is for the audit. These slots are only written by one statement or initial value, so
-  // it needn't follow those through every block that they're live in.
-  owners: Map<Slot, Value> = Map(),
-  // For each block, the other values that have to come through its jumps in their slots.
+  // The rest is for the audit.
+  nesting: Nesting,
+  owners: Map<Slot, Owner> = Map(),
+  // For each block, the values that have to come through its jumps in slots that they don't own
+  // there.
   carried: List<List<Value>> = [],
 }
+
+// A slot's first value, and the stretch after its definition in which nothing else writes the slot.
+// The audit needn't follow the value through those blocks.
+type Owner { value: Value, stretch: Stretch }
 
 fn Plan.copies_on(self, source: Block, target: Block) -> [SlotCopy] {
   if @copies.get((source, target)) is some(copies) { copies } else { [] }
 }
 
 fn Function.plan(self, tables: Tables) -> Plan {
-  dominance = tables.scopes.dominance
-  liveness = Liveness.of(self, tables.predecessors, tables.scopes.definitions, dominance)
+  proved require @has_tables(tables)
+  claim result.has_nesting_for(tables)
+
+  Scopes { definitions, dominance } = tables.scopes
+  var plan = Plan { nesting: Nesting.of(tables.predecessors, dominance) }
+  liveness = Liveness.of(self, tables.predecessors, definitions, plan.nesting)
   var sharing = Sharing.new(liveness)
   for index, block in @blocks {
     for merge in block.merges { sharing.add(merge, Block { index: u32(index) }, liveness) }
   }
 
-  var plan = Plan {}
   for value in @kept_values(liveness, dominance) {
-    is_merge = tables.scopes.definitions[value.index] is some(:merge(_, _))
-    plan.give_slot(value, sharing.representative(value, liveness), is_merge)
+    plan.give_slot(value, sharing.first_with(value, liveness), tables)
   }
 
-  plan.carried = liveness.live_on_entry(value => not plan.owners.has(plan.slots[value]))
+  plan.carried = liveness.live_on_entry(value => {
+    owner = plan.owners[plan.slots[value]]
+    if owner.value == value { owner.stretch.end } else { 0 }
+  })
+
   plan.add_copies(@blocks, liveness.predecessors)
   plan
 }
@@ -69,12 +78,27 @@ fn Function.kept_values(self, liveness: Liveness, dominance: Dominance) -> List<
   values
 }
 
-fn Plan.give_slot(edit self, value: Value, representative: Value, is_merge: Bool) {
-  slot = copy @slots.get_or_insert(representative, Slot { index: @slot_count })
+// `first` is the first of the values that share the slot.
+fn Plan.give_slot(edit self, value: Value, first: Value, tables: Tables) {
+  slot = copy @slots.get_or_insert(first, Slot { index: @slot_count })
+  if slot.index == @slot_count {
+    stretch = Stretch { home: tables.scopes.home_of(first), end: tables.predecessors.size }
+    @owners[slot] = Owner { value: first, stretch }
+    @slot_count += 1
+  }
+
+  if value == first { return }
+
   @slots[value] = slot
-  is_new = slot.index == @slot_count
-  if is_new { @slot_count += 1 }
-  if is_new and not is_merge { @owners[slot] = value } else { @owners.swap_remove(slot) }
+  edit stretch = @owners[slot].stretch
+  stretch.end = min(stretch.end, @nesting.floor(tables.scopes.home_of(value), stretch.home))
+}
+
+fn Scopes.home_of(self, value: Value) -> Block {
+  match @definitions[value.index] else panic("only a defined value gets a slot") {
+    :initial(_) => entry
+    :merge(home, _) | :statement(home, _) => home
+  }
 }
 
 // Call this once the values have their slots, since the spare slot comes after those.

@@ -62,11 +62,12 @@ pub fn Liveness.of<V: Owned, I: Instruction>(
   function: Function<V, I>,
   predecessors: [List<Block>],
   definitions: [Definition?],
-  dominance: Dominance,
+  nesting: Nesting,
 ) -> Liveness {
+  dominance = nesting.dominance
   var liveness = Liveness {
     predecessors: predecessors.map(sources => sources.filter(each => dominance.is_reachable(each))),
-    nesting: Nesting.of(predecessors),
+    nesting,
     lives: Map(),
   }
 
@@ -180,15 +181,16 @@ fn Liveness.add_pending(self, edit trace: Trace, use: Point) {
   trace.pending.push(Pending { position: @nesting.position(use.block), use }, is_later)
 }
 
-// Lists the chosen values that are needed as each block starts, apart from those that it defines.
-pub fn Liveness.live_on_entry(self, is_chosen: fn(Value) -> Bool) -> List<List<Value>> {
+// Lists the values that are needed as each block starts, apart from those that it defines. Each is
+// left out of the blocks before the floor that's given for it.
+pub fn Liveness.live_on_entry(self, floor_for: fn(Value) -> Size) -> List<List<Value>> {
   var live = List.filled(@predecessors.size, List<Value>()), pending = List<Block>()
   for value, life in @lives {
-    if not is_chosen(value) { continue }
-
+    floor = floor_for(value)
     for use in life.uses { pending.push(use.block) }
     while pending.pop() is some(block) {
-      if block == life.definition.block or live[block.index].last() == value { continue }
+      if block == life.definition.block or @nesting.position(block) < floor { continue }
+      if live[block.index].last() == value { continue }
 
       live[block.index].push(value)
       pending.extend(@predecessors[block.index])

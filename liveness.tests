@@ -10,7 +10,8 @@ fn Liveness.range(self, number: Size) -> Range {
 fn random_liveness(edit rng: Rng) -> Liveness {
   function = random_valid_function(edit rng)
   predecessors = function.predecessors()
-  Liveness.of(function, predecessors, function.definitions(), Dominance.of(predecessors))
+  nesting = Nesting.of(predecessors, Dominance.of(predecessors))
+  Liveness.of(function, predecessors, function.definitions(), nesting)
 }
 
 test "a trace that stops at a block's floor has all of that block" (seed: u64) {

@@ -2,13 +2,15 @@
 // first, and where a jump only goes back to the header of a loop that it's in.
 //
 // So once a run is past a point, it can only come back before it by way of a loop around it. That
-// lets the conversion pass over most of a long-lived value's blocks without visiting them.
+// lets the conversion pass over most of a long-lived value's blocks without visiting them. The
+// order is checked against each jump, so that the proofs don't have to trust how it was found.
 
 import graph { Graph, UnionFind }
-import ./dominance { flow_graph, subtree_ends }
+import ./dominance { Dominance, flow_graph, is_subtree, subtree_ends }
 import ./ssa { Block, entry }
 
 pub type Nesting {
+  pub readonly dominance: Dominance,
   // By block. An unreachable block's means nothing. The other lists go by position.
   positions: List<Size>,
   // The header of the innermost loop around a block, apart from its own, or else the entry.
@@ -19,10 +21,25 @@ pub type Nesting {
   skips: List<Size>,
 }
 
+// The other blocks that `home` dominates, and that come before the position `end`.
+pub data Stretch { home: Block, end: Size }
+
 // Takes the predecessors of each block. Nothing may jump to the entry.
-pub fn Nesting.of(predecessors: [List<Block>]) -> Nesting {
+pub fn Nesting.of(predecessors: [List<Block>], dominance: Dominance) -> Nesting {
+  proved require dominance.fits(predecessors)
+  claim identical(result.dominance, dominance) and result.fits(predecessors)
+
   (positions, parents) = proposed_order(flow_graph(predecessors))
-  Nesting { positions, parents, ends: subtree_ends(parents), skips: skips_for(parents) }
+  (ends, skips) = (subtree_ends(parents), skips_for(parents))
+  nesting = Nesting { dominance, positions, parents, ends, skips }
+  for index, sources in predecessors {
+    if not nesting.confirm(Block { index: u32(index) }, sources) {
+      panic("the blocks are out of order")
+    }
+  }
+
+  proof order_suffices(nesting, predecessors)
+  nesting
 }
 
 pub fn Nesting.position(self, block: Block) -> Size { @positions[block.index] }
@@ -46,6 +63,41 @@ pub fn Nesting.plainly_leads(self, source: Block, target: Block, home: Block) ->
 
   header = @floor(source, home)
   source != target and header <= @position(target) < @ends[header]
+}
+
+pub fn Nesting.covers(self, stretch: Stretch, block: Block) -> Bool {
+  claim result == @is_in(stretch, block.index)
+
+  block != stretch.home
+    and @position(block) < stretch.end
+    and @dominance.is_reachable(block)
+    and @dominance.dominates(stretch.home, block)
+}
+
+// Whether a stretch ends at a floor for its home, so that the only way into it is through that
+// home.
+pub fn Nesting.is_closed(self, stretch: Stretch) -> Bool {
+  claim result == @cuts_no_loop(stretch)
+
+  stretch.end >= @parents.size or @parents[stretch.end] <= @position(stretch.home)
+}
+
+// One jump to a block has to come from before it, and none from beyond its own loop.
+fn Nesting.confirm(self, target: Block, sources: [Block]) -> Bool {
+  claim if result { @is_in_order(target.index, sources) }
+
+  if not @dominance.is_reachable(target) { return true }
+
+  position = @position(target)
+  end = @ends[position]
+  var has_way_in = target == entry
+  for source in sources {
+    if not @dominance.is_reachable(source) { continue }
+    if @position(source) >= end { return false }
+    if @position(source) < position { has_way_in = true }
+  }
+
+  has_way_in
 }
 
 // Returns each block's position, and each position's parent.
@@ -107,4 +159,76 @@ fn skips_for(parents: [Size]) -> List<Size> {
   }
 
   skips
+}
+
+pub spec fn Nesting.place(self, block: Int) -> Int { @positions.get(block) else 0 }
+
+pub spec fn Nesting.is_in(self, stretch: Stretch, block: Int) -> Bool {
+  block != stretch.home.index
+    and @dominance.encloses(stretch.home.index, block)
+    and @place(block) < stretch.end
+}
+
+pub spec fn Nesting.cuts_no_loop(self, stretch: Stretch) -> Bool {
+  if @parents.get(stretch.end) is some(header) { header <= @place(stretch.home.index) }
+}
+
+pub spec fn Nesting.fits(self, predecessors: [List<Block>]) -> Bool {
+  every target, sources in predecessors {
+    every source in sources {
+      if @dominance.has_position(source.index) { @allows_jump(source.index, target) }
+    }
+  }
+}
+
+// A jump to a closed stretch comes from inside it, or from its home, which is before its end.
+pub spec fn Nesting.allows_jump(self, source: Int, target: Int) -> Bool {
+  every stretch: Stretch {
+    if @cuts_no_loop(stretch) and @is_in(stretch, target) {
+      @place(source) < stretch.end and (source == stretch.home.index or @is_in(stretch, source))
+    }
+  }
+}
+
+spec fn Nesting.is_in_order(self, target: Int, sources: [Block]) -> Bool {
+  if @dominance.has_position(target) {
+    @place(target) < @ends.size
+      and (target == 0 or any source in sources { @is_way_in(source, target) })
+      and every source in sources {
+        if @dominance.has_position(source.index) { @place(source.index) < @ends[@place(target)] }
+      }
+  }
+}
+
+spec fn Nesting.is_way_in(self, source: Block, target: Int) -> Bool {
+  @dominance.has_position(source.index) and @place(source.index) < @place(target)
+}
+
+proof fn dominator_is_first(nesting: Nesting, predecessors: [List<Block>], home: Int, block: Int) {
+  require nesting.dominance.fits(predecessors), nesting.dominance.encloses(home, block)
+  require every target, sources in predecessors { nesting.is_in_order(target, sources) }
+  decreases nesting.place(block)
+  claim home == block or nesting.place(home) < nesting.place(block)
+
+  if home != block
+      and predecessors[block].first_where(it => nesting.is_way_in(it, block)) is some(source) {
+    dominator_is_first(nesting, predecessors, home, source.index)
+  }
+}
+
+proof fn order_suffices(nesting: Nesting, predecessors: [List<Block>]) {
+  require nesting.dominance.fits(predecessors)
+  require every target, sources in predecessors { nesting.is_in_order(target, sources) }
+  require every root, end in nesting.ends { is_subtree(nesting.parents, nesting.ends, root, end) }
+  claim nesting.fits(predecessors)
+
+  prove every home: Int {
+    every block: Int {
+      if home != block and nesting.dominance.encloses(home, block) {
+        nesting.place(home) < nesting.place(block)
+      }
+    }
+  } by {
+    dominator_is_first(nesting, predecessors, home, block)
+  }
 }

@@ -35,7 +35,7 @@ test "a floor is the lowest position that a run gets back to, and a plain path i
 ) {
   var rng = random.new(seed)
   predecessors = random_predecessors(edit rng)
-  nesting = Nesting.of(predecessors)
+  nesting = Nesting.of(predecessors, Dominance.of(predecessors))
   var blocks = led_to(predecessors, entry, _ => true) + [entry]
   blocks.sort_by(block => nesting.position(block))
   for position, home in blocks {

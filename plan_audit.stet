@@ -5,23 +5,47 @@
 part of ssa
 
 // A bug in this package. No function should cause one.
-type PlanFlaw = not_in_its_slot(Value) | overwritten(Slot)
+type PlanFlaw = not_in_its_slot(Value) | overwritten(Slot) | wrong_stretch(Value)
 
 // Which value some of the slots are known to hold.
 type Holdings = Map<Slot, Value>
 
-fn Plan.audit<V: Owned, I: Instruction>(self, function: Function<V, I>, dominance: Dominance)
+fn Plan.audit<V: Owned, I: Instruction>(self, function: Function<V, I>, tables: Tables)
     fails PlanFlaw {
-  proved require function.blocks.size > 0 and dominance.has_position(0)
-  claim if succeeds { @is_sound(function, dominance) }
+  proved require function.has_tables(tables) and @has_nesting_for(tables)
+  claim if succeeds { @is_sound(function, tables.scopes.dominance) }
+
+  for _, owner in @owners {
+    @check_owner<V, I>(proof_only(function), owner, tables.scopes)
+  }
 
   for index, block in function.blocks {
+    invariant every here: Block {
+      if here.index < index and tables.scopes.dominance.has_position(here.index) {
+        @is_sound_block(function, here)
+      }
+    }
+
     source = Block { index: u32(index) }
-    if not dominance.is_reachable(source) { continue }
+    if not tables.scopes.dominance.is_reachable(source) { continue }
 
     var held = @held_at_start(function, source)
     @check_statements(function, source, edit held)
     for target in Set.of(block.successors) { @check_jump(function, source, target, held) }
+  }
+}
+
+fn Plan.check_owner<V: Owned, I: Instruction>(
+  self,
+  function: ProofOnly<Function<V, I>>,
+  owner: Owner,
+  scopes: Scopes,
+) fails PlanFlaw {
+  proved require function.blocks.size > 0 and function.has_definitions(scopes.definitions)
+  claim if succeeds { @is_sound_owner(function, owner) }
+
+  if scopes.home_of(owner.value) != owner.stretch.home or not @nesting.is_closed(owner.stretch) {
+    fail :wrong_stretch(owner.value)
   }
 }
 
@@ -63,7 +87,7 @@ fn Plan.held_initially<V: Owned>(self, initial_values: [InitialValue<V>]) -> Hol
 
     slot = @slots[initial.value]
     if held.has(slot) { fail :overwritten(slot) }
-    @define(initial.value, edit held)
+    @define(initial.value, entry, edit held)
   }
 
   held
@@ -78,6 +102,7 @@ fn Plan.check_statements<V: Owned, I: Instruction>(
   proved require here.index < function.blocks.size and @is_true_of(held, function, here, 0)
   claim if succeeds {
     @has_operands(function, here)
+      and @respects_owners(function, here)
       and @is_true_of(held, function, here, function.blocks[here.index].statements.size)
   }
 
@@ -85,21 +110,35 @@ fn Plan.check_statements<V: Owned, I: Instruction>(
     invariant @is_true_of(held, function, here, done)
 
     for operand in statement.instruction.operands() {
-      if not @is_held(operand, held) { fail :not_in_its_slot(operand) }
+      if not @is_held(operand, here, held) { fail :not_in_its_slot(operand) }
     }
 
-    @define(statement.value, edit held)
+    @define(statement.value, here, edit held)
   }
 }
 
-fn Plan.define(self, value: Value, edit held: Holdings) fails PlanFlaw {
+fn Plan.define(self, value: Value, here: Block, edit held: Holdings) fails PlanFlaw {
   slot = @slots[value]
-  if @owners.get(slot) is some(owner) and owner != value { fail :overwritten(slot) }
+  if @owners.get(slot) is some(owner)
+      and owner.value != value
+      and @nesting.position(here) < owner.stretch.end {
+    fail :overwritten(slot)
+  }
+
   held[slot] = value
 }
 
-fn Plan.is_held(self, value: Value, held: Holdings) -> Bool {
-  @slots.get(value) is some(slot) and (held.get(slot) == value or @owners.get(slot) == value)
+fn Plan.is_held(self, value: Value, here: Block, held: Holdings) -> Bool {
+  claim result == @takes_as_held(value, here, held)
+
+  @slots.get(value) is some(slot) and (held.get(slot) == value or @owner_in(slot, here) == value)
+}
+
+fn Plan.owner_in(self, slot: Slot, here: Block) -> Value? {
+  claim result == @owner_at(slot, here)
+
+  owner = try @owners.get(slot)
+  if @nesting.covers(owner.stretch, here) { owner.value } else { none }
 }
 
 fn Plan.check_jump<V: Owned, I: Instruction>(
@@ -110,24 +149,28 @@ fn Plan.check_jump<V: Owned, I: Instruction>(
   held: Holdings,
 ) fails PlanFlaw {
   proved require source.index < function.blocks.size
+  proved require @nesting.allows_jump(source.index, target.index)
   proved require @is_true_of(held, function, source, function.blocks[source.index].statements.size)
   claim if succeeds { @is_sound_jump(function, source, target) }
 
-  origins = @origins(@copies_on(source, target))
-  for value in @carried[target.index] { @check_arrives(value, @slots[value], origins, held) }
+  origins = @origins(@copies_on(source, target), target)
+  for value in @carried[target.index] {
+    @check_arrives(value, @slots[value], origins, source, held)
+  }
+
   for merge in function.blocks[target.index].merges {
     if @slots.get(merge.value) is some(slot) {
-      @check_arrives(merge.inputs[source], slot, origins, held)
+      @check_arrives(merge.inputs[source], slot, origins, source, held)
     }
   }
 }
 
 // For each slot that the copies write, the slot whose old contents it ends up with.
-fn Plan.origins(self, copies: [SlotCopy]) -> Map<Slot, Slot> fails PlanFlaw {
+fn Plan.origins(self, copies: [SlotCopy], target: Block) -> Map<Slot, Slot> fails PlanFlaw {
   claim if succeeds {
     every slot: Slot {
       (result.get(slot) else slot) == origin_of(copies, copies.size, slot)
-        and not (result.has(slot) and @owners.has(slot))
+        and if result.has(slot) { @owner_at(slot, target) is none }
     }
   }
 
@@ -137,16 +180,22 @@ fn Plan.origins(self, copies: [SlotCopy]) -> Map<Slot, Slot> fails PlanFlaw {
       (origins.get(slot) else slot) == origin_of(copies, done, slot)
     }
 
-    if @owners.has(each.to) { fail :overwritten(each.to) }
+    if @owner_in(each.to, target) is not none { fail :overwritten(each.to) }
     origins[each.to] = origins.get(each.from) else each.from
   }
 
   origins
 }
 
-fn Plan.check_arrives(self, value: Value, slot: Slot, origins: Map<Slot, Slot>, held: Holdings)
-    fails PlanFlaw {
-  if not @is_held(value, held) or @slots[value] != (origins.get(slot) else slot) {
+fn Plan.check_arrives(
+  self,
+  value: Value,
+  slot: Slot,
+  origins: Map<Slot, Slot>,
+  source: Block,
+  held: Holdings,
+) fails PlanFlaw {
+  if not @is_held(value, source, held) or @slots[value] != (origins.get(slot) else slot) {
     fail :not_in_its_slot(value)
   }
 }

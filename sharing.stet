@@ -28,7 +28,7 @@ type Group { first: Size = 0, trace: Trace = Trace { home: entry } }
 pub fn Sharing.new(liveness: Liveness) -> Sharing {
   Sharing {
     parents: List.filled_by(liveness.lives.size, number => Size(number)),
-    groups: List.filled(liveness.lives.size, Group {}),
+    groups: List.filled_by(liveness.lives.size, first => Group { first }),
     clashes: Set(),
   }
 }
@@ -70,9 +70,10 @@ pub fn Sharing.add<V: Owned>(edit self, merge: Merge<V>, home: Block, liveness: 
   }
 }
 
-// Returns the one value that stands for all those that share this one's slot.
-pub fn Sharing.representative(self, value: Value, liveness: Liveness) -> Value {
-  liveness.lives.key_at(@leader(liveness.lives.position(value) else return value))
+// Returns the first of the values that share this one's slot.
+pub fn Sharing.first_with(self, value: Value, liveness: Liveness) -> Value {
+  number = liveness.lives.position(value) else return value
+  liveness.lives.key_at(@groups[@leader(number)].first)
 }
 
 fn Sharing.leader(self, number: Size) -> Size {
@@ -89,8 +90,7 @@ fn Sharing.start_of(self, leader: Size, liveness: Liveness) -> Size {
 }
 
 fn Sharing.begin(edit self, leader: Size, liveness: Liveness) {
-  if @size_of(leader) > 0 { return }
-  @groups[leader] = Group { first: leader, trace: liveness.begin_trace(leader) }
+  if @size_of(leader) == 0 { @groups[leader].trace = liveness.begin_trace(leader) }
 }
 
 // If they don't overlap, this leaves them traced far enough to be joined.

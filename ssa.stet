@@ -13,6 +13,7 @@ import ./copies { in_sequence }
 import ./dominance { Dominance, passes_dominators }
 import ./liveness { Liveness }
 import ./lookup { Lookup }
+import ./nesting { Nesting, Stretch }
 import ./redundancy { needless_merges }
 import ./resolution { Origin, Resolution, Survivor, definition_of, resolve }
 import ./sharing { Sharing }

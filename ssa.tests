@@ -79,7 +79,7 @@ test "the audit finds an initial value that no read calls for" {
 fn plan_for(function: Function<Text, Op>) -> Plan { function.plan(function.verified_tables()) }
 
 fn audit_plan(plan: Plan, function: Function<Text, Op>) {
-  plan.audit(function, function.verified_tables().scopes.dominance)
+  plan.audit(function, function.verified_tables())
 }
 
 // The merges v2 and v5 start as v1 and v0, and swap on each pass.
@@ -120,10 +120,10 @@ test "the audit finds a value that a block needs, and that its jumps weren't che
 test "the audit finds a value that's used before it's defined, whatever the plan says is there" {
   var function = swapping_loop()
   var plan = plan_for(function)
-  dominance = function.verified_tables().scopes.dominance
+  tables = function.verified_tables()
   function.blocks[0].statements[0] = statement(1, [1])
   plan.carried[0].push(v(1))
-  expect plan.audit(function, dominance) fails :not_in_its_slot(v(1))
+  expect plan.audit(function, tables) fails :not_in_its_slot(v(1))
 }
 
 test "the audit finds a statement or a copy that writes to a slot with an owner" {
@@ -137,6 +137,26 @@ test "the audit finds a statement or a copy that writes to a slot with an owner"
   }
 
   expect audit_plan(plan, function) fails :overwritten(owned)
+}
+
+test "the audit finds an owner's stretch that ends inside a loop, or starts from another block" {
+  function = counting_loop()
+  var plan = plan_for(function)
+  in_loop = plan.nesting.position(b(2))
+  edit stretch = plan.owners[plan.slots[v(0)]].stretch
+  if each(true, false) { stretch.end = in_loop } else { stretch.home = b(1) }
+  expect audit_plan(plan, function) fails :wrong_stretch(v(0))
+}
+
+test "the audit finds an owner that's used after its stretch, or that keeps a shared slot too long" {
+  function = counting_loop()
+  var short = plan_for(function), long = plan_for(function)
+  short.owners[short.slots[v(0)]].stretch.end = short.nesting.position(b(1))
+  expect audit_plan(short, function) fails :not_in_its_slot(v(0))
+
+  shared = long.slots[v(1)]
+  long.owners[shared].stretch.end = function.blocks.size
+  expect audit_plan(long, function) fails :overwritten(shared)
 }
 
 test "the audit finds two initial values in one slot" {

@@ -2,8 +2,21 @@
 
 part of ssa
 
-spec fn Plan.is_owner(self, value: Value) -> Bool {
-  @slots.get(value) is some(slot) and @owners.get(slot) == value
+spec fn Plan.has_nesting_for(self, tables: Tables) -> Bool {
+  identical(@nesting.dominance, tables.scopes.dominance) and @nesting.fits(tables.predecessors)
+}
+
+spec fn Plan.owner_at(self, slot: Slot, here: Block) -> Value? {
+  owner = try @owners.get(slot)
+  if @nesting.is_in(owner.stretch, here.index) { owner.value } else { none }
+}
+
+spec fn Plan.is_owner(self, value: Value, here: Block) -> Bool {
+  @slots.get(value) is some(slot) and @owner_at(slot, here) == value
+}
+
+spec fn Plan.takes_as_held(self, value: Value, here: Block, held: Holdings) -> Bool {
+  @is_owner(value, here) or (@slots.get(value) is some(slot) and held.get(slot) == value)
 }
 
 // Whether a value is in its slot once that many of a block's statements have run.
@@ -31,7 +44,7 @@ spec fn Plan.starts_with<V: Owned, I: Instruction>(
   here: Block,
   value: Value,
 ) -> Bool {
-  @is_owner(value)
+  @is_owner(value, here)
     or if here == entry {
       any initial in function.initial_values { initial.value == value }
     } else {
@@ -50,17 +63,43 @@ spec fn Plan.is_true_of<V: Owned, I: Instruction>(
   done: Int,
 ) -> Bool {
   every value: Value {
-    if @is_held(value, held) { @holds(function, here, done, value) }
+    if @takes_as_held(value, here, held) { @holds(function, here, done, value) }
   }
 }
 
-spec fn Plan.may_define(self, value: Value) -> Bool {
-  @slots.get(value) is some(slot) and if @owners.get(slot) is some(owner) { owner == value }
+spec fn Plan.may_define(self, value: Value, here: Block) -> Bool {
+  @slots.get(value) is some(slot)
+    and if @owners.get(slot) is some(owner) {
+      owner.value == value or @nesting.place(here.index) >= owner.stretch.end
+    }
+}
+
+spec fn Plan.respects_owners<V: Owned, I: Instruction>(
+  self,
+  function: Function<V, I>,
+  here: Block,
+) -> Bool {
+  block = function.blocks.get(here.index) else return false
+  every statement in block.statements { @may_define(statement.value, here) }
+}
+
+// Whether the only way into an owner's stretch is through the block that defines it.
+spec fn Plan.is_sound_owner<V: Owned, I: Instruction>(
+  self,
+  function: Function<V, I>,
+  owner: Owner,
+) -> Bool {
+  home = function.blocks.get(owner.stretch.home.index) else return false
+  @nesting.cuts_no_loop(owner.stretch)
+    and ((any statement in home.statements { statement.value == owner.value })
+      or (any merge in home.merges { merge.value == owner.value })
+      or (owner.stretch.home == entry
+        and any initial in function.initial_values { initial.value == owner.value }))
 }
 
 spec fn Plan.parts_initial_values<V: Owned>(self, initial_values: [InitialValue<V>]) -> Bool {
   every at, initial in initial_values {
-    @may_define(initial.value) and every earlier in 0..at {
+    @may_define(initial.value, entry) and every earlier in 0..at {
       @slots.get(initial_values[earlier].value) != @slots.get(initial.value)
     }
   }
@@ -99,10 +138,15 @@ spec fn Plan.is_sound_jump<V: Owned, I: Instruction>(
   source: Block,
   target: Block,
 ) -> Bool {
+  copies = @copies_on(source, target)
   target.index < function.blocks.size
     and target.index < @carried.size
+    and @nesting.allows_jump(source.index, target.index)
+    and (every slot: Slot {
+      if @owner_at(slot, target) is not none { origin_of(copies, copies.size, slot) == slot }
+    })
     and (every value: Value {
-      if @is_owner(value) or @carried[target.index].has(value) {
+      if @carried[target.index].has(value) {
         @slots.get(value) is some(slot) and @brings(function, source, target, value, slot)
       }
     })
@@ -129,9 +173,11 @@ spec fn Plan.is_sound_block<V: Owned, I: Instruction>(
   function: Function<V, I>,
   here: Block,
 ) -> Bool {
-  @has_operands(function, here) and every target in function.blocks[here.index].successors {
-    @is_sound_jump(function, here, target)
-  }
+  @has_operands(function, here)
+    and @respects_owners(function, here)
+    and every target in function.blocks[here.index].successors {
+      @is_sound_jump(function, here, target)
+    }
 }
 
 spec fn Plan.is_sound<V: Owned, I: Instruction>(
@@ -139,11 +185,13 @@ spec fn Plan.is_sound<V: Owned, I: Instruction>(
   function: Function<V, I>,
   dominance: Dominance,
 ) -> Bool {
-  @parts_initial_values(function.initial_values) and every here: Block {
-    if here.index < function.blocks.size and dominance.has_position(here.index) {
-      @is_sound_block(function, here)
+  @parts_initial_values(function.initial_values)
+    and (every _, owner in @owners { @is_sound_owner(function, owner) })
+    and every here: Block {
+      if here.index < function.blocks.size and dominance.has_position(here.index) {
+        @is_sound_block(function, here)
+      }
     }
-  }
 }
 
 spec fn ends_with_copies<I: Instruction>(
@@ -343,6 +391,49 @@ proof fn jump_makes_its_copies<V: Owned, I: Instruction>(
   copies_have_origins(converted.blocks[previous.index].steps, first, copies, copies.size, slot)
 }
 
+// Before its stretch ends, an owner stays in its slot once it's there.
+proof fn owner_stays<V: Owned, I: Instruction>(
+  plan: Plan,
+  function: Function<V, I>,
+  here: Block,
+  done: Int,
+  slot: Slot,
+  owner: Owner,
+) {
+  require plan.respects_owners(function, here),
+    0 <= done <= function.blocks[here.index].statements.size
+  require plan.slots.get(owner.value) == slot, plan.owners.get(slot) == owner
+  require plan.nesting.place(here.index) < owner.stretch.end
+  decreases done
+
+  spec statements = function.blocks[here.index].statements
+  claim if plan.starts_with(function, here, owner.value)
+      or any at in 0..done { statements[at].value == owner.value } {
+    plan.holds(function, here, done, owner.value)
+  }
+
+  if done > 0 { owner_stays(plan, function, here, done - 1, slot, owner) }
+}
+
+proof fn jump_brings_owner<V: Owned, I: Instruction>(
+  plan: Plan,
+  function: Function<V, I>,
+  source: Block,
+  target: Block,
+  value: Value,
+  slot: Slot,
+) {
+  require function.has_plain_entry(),
+    every _, owner in plan.owners { plan.is_sound_owner(function, owner) }
+  require plan.respects_owners(function, source), plan.is_sound_jump(function, source, target)
+  require plan.slots.get(value) == slot
+  claim if plan.is_owner(value, target) { plan.brings(function, source, target, value, slot) }
+
+  if plan.is_owner(value, target) and plan.owners.get(slot) is some(owner) {
+    owner_stays(plan, function, source, function.blocks[source.index].statements.size, slot, owner)
+  }
+}
+
 // However a run comes to a point, a value that the audit takes to be in its slot is there.
 proof fn held_value_is_in_its_slot<V: Owned, I: Instruction>(
   converted: SlotFunction<V, I>,
@@ -382,6 +473,7 @@ proof fn held_value_is_in_its_slot<V: Owned, I: Instruction>(
     follows_original_path(converted, original, plan, dominance, before)
     source = before[before.size - 1]
     prove plan.is_sound_jump(original, source, here)
+    jump_brings_owner(plan, original, source, here, value, slot)
     input = if block.merges.first_where(each => each.value == value) is some(merge) {
       merge.inputs.get(source) else value
     } else {
