@@ -7,6 +7,7 @@
 
 import graph { Graph, UnionFind }
 import ./dominance { Dominance, flow_graph, is_subtree, subtree_ends }
+import ./spine { Spine }
 import ./ssa { Block, entry }
 
 pub type Nesting {
@@ -19,6 +20,7 @@ pub type Nesting {
   ends: List<Size>,
   // An ancestor, chosen so that a search passes any number of them in logarithmic time.
   skips: List<Size>,
+  spine: Spine,
 }
 
 // The other blocks that `home` dominates, and that come before the position `end`.
@@ -29,9 +31,14 @@ pub fn Nesting.of(predecessors: [List<Block>], dominance: Dominance) -> Nesting 
   proved require dominance.fits(predecessors)
   claim identical(result.dominance, dominance) and result.fits(predecessors)
 
-  (positions, parents) = proposed_order(flow_graph(predecessors))
+  flow = flow_graph(predecessors)
+
+  // allow(slow-guard): The list that it checks has one item.
+  blocks = flow.postorder([entry.index]).reversed()
+  (positions, parents) = proposed_order(flow, blocks)
   (ends, skips) = (subtree_ends(parents), skips_for(parents))
-  nesting = Nesting { dominance, positions, parents, ends, skips }
+  spine = Spine.of(forward_jumps(flow, blocks, positions))
+  nesting = Nesting { dominance, positions, parents, ends, skips, spine }
   for index, sources in predecessors {
     if not nesting.confirm(Block { index: u32(index) }, sources) {
       panic("the blocks are out of order")
@@ -62,7 +69,8 @@ pub fn Nesting.plainly_leads(self, source: Block, target: Block, home: Block) ->
   if @position(source) <= @position(home) { return false }
 
   header = @floor(source, home)
-  source != target and header <= @position(target) < @ends[header]
+  is_in_loop = source != target and header <= @position(target) < @ends[header]
+  is_in_loop or @spine.links(header, @position(target))
 }
 
 pub fn Nesting.covers(self, stretch: Stretch, block: Block) -> Bool {
@@ -100,10 +108,8 @@ fn Nesting.confirm(self, target: Block, sources: [Block]) -> Bool {
   has_way_in
 }
 
-// Returns each block's position, and each position's parent.
-fn proposed_order(flow: Graph) -> (List<Size>, List<Size>) {
-  // allow(slow-guard): The list that it checks has one item.
-  blocks = flow.postorder([entry.index]).reversed()
+// Takes the blocks in reverse postorder. Returns each block's position, and each position's parent.
+fn proposed_order(flow: Graph, blocks: [u32]) -> (List<Size>, List<Size>) {
   (headers, sizes) = find_loops(flow, blocks)
   var positions = List<Size>.filled(flow.node_count, 0), parents = List<Size>.filled(blocks.size, 0)
 
@@ -146,6 +152,17 @@ fn find_loops(flow: Graph, blocks: [u32]) -> (List<Size>, List<Size>) {
   }
 
   (headers, sizes)
+}
+
+// Its nodes are the positions of these blocks.
+fn forward_jumps(flow: Graph, blocks: [u32], positions: [Size]) -> Graph {
+  var in_order = copy blocks
+  for block in blocks { in_order[positions[block]] = block }
+  Graph.of(in_order, (edit edges, source) => {
+    for target in flow.successors(source) {
+      if positions[target] > positions[source] { edges.add(positions[target]) }
+    }
+  })
 }
 
 // See Myers, "An Applicative Random-Access Stack".

@@ -33,6 +33,12 @@ data Chain {
   has_fallbacks: Bool,
   // A test is `a and b`, so there are two ways past its arm.
   has_double_tests: Bool,
+  // The last `else`, if there is one, has `x = f()`.
+  has_default: Bool,
+  // Each constant is made in a block of its own.
+  has_spread_constants: Bool,
+  // Two chains follow each other, with the same constants.
+  is_repeated: Bool,
   numbering: Order,
   jump_order: Order,
 }
@@ -45,6 +51,9 @@ fn Chain.draw(edit rng: Rng) -> Chain {
     setting: pick(edit rng, Setting.all),
     has_fallbacks: rng.chance(0.5),
     has_double_tests: rng.chance(0.5),
+    has_default: rng.chance(0.5),
+    has_spread_constants: rng.chance(0.5),
+    is_repeated: rng.chance(0.3),
     numbering: pick(edit rng, Order.all),
     jump_order: pick(edit rng, Order.all),
   }
@@ -79,6 +88,7 @@ fn Sketch.add_ifs(edit self, chain: Chain, first_test: Int, length: Size) -> Int
     last = @add(tests)
   }
 
+  if chain.has_default and chain.joins is not :in_turn { last = @add([last], [:assign_call]) }
   if chain.joins is :shared { return @add(open_arms.flat_map(ends => ends) + [last]) }
   for ends in reverse open_arms { last = @add(ends + [last]) }
   last
@@ -86,9 +96,19 @@ fn Sketch.add_ifs(edit self, chain: Chain, first_test: Int, length: Size) -> Int
 
 fn Chain.sketch(self, length: Size) -> Sketch {
   var sketch = Sketch { nodes: [Node {}] }
-  outer = sketch.add([0], List.filled_by(length, at => Action.make(at)))
-  inner = sketch.add([sketch.add([outer], [:assign_call])])
-  join = sketch.add([sketch.add_ifs(self, sketch.add([inner]), length)], [:print])
+  outer = sketch.add([0])
+  var maker = outer
+  for at in 0..length {
+    sketch.nodes[maker].actions.push(:make(at))
+    if @has_spread_constants { maker = sketch.add([maker]) }
+  }
+
+  inner = sketch.add([sketch.add([maker], [:assign_call])])
+  var join = inner
+  for _ in 0..=Int(@is_repeated) {
+    join = sketch.add([sketch.add_ifs(self, sketch.add([join]), length)], [:print])
+  }
+
   after = sketch.add([join])
   if @setting is :after_loop { sketch.jump(sketch.add([inner]), inner) }
   if @setting is :in_loop | :in_inner_loop { sketch.jump(join, inner) }
