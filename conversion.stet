@@ -2,8 +2,18 @@
 
 part of ssa
 
+// After `rewrite_operands`, an instruction didn't list just the slots of the operands that it
+// listed before. `value` is the instruction's own, in the original function.
+pub data WrongOperands { value: Value }
+
+pub WrongOperands is Shown {
+  fn text(self) -> Text {
+    "the operands of {@value} weren't rewritten to just their slots"
+  }
+}
+
 // Returns a function with no merges that does the same, or fails as `verify` would.
-pub fn Function.into_slots(take self) -> SlotFunction<V, I> fails Violation {
+pub fn Function.into_slots(take self) -> SlotFunction<V, I> fails Violation | WrongOperands {
   claim if succeeds { (old self).is_valid() and result.does_the_same_as(old self) }
 
   tables = @verified_tables()

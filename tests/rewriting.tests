@@ -1,0 +1,65 @@
+// Converting instructions whose `rewrite_operands` may not do as it should.
+import ssa { Builder, Function, Instruction, Value, WrongOperands, entry }
+import ./helpers { v }
+
+// The first three are harmless.
+type Habit =
+  | faithful
+  | reverses
+  | drops_repeats
+  | forgets_all
+  | forgets_last
+  | loses_last
+  | repeats_first
+  | adds_one
+  | rewrites_twice
+
+data Op { arguments: List<Value> = [], habit: Habit = :faithful }
+
+Op is Instruction {
+  fn operands(self) -> List<Value> { @arguments }
+
+  fn rewrite_operands(edit self, replacement: pure fn(Value) -> Value) {
+    last = @arguments.last() else return
+    right = @arguments.map(argument => replacement(argument))
+    @arguments = match @habit {
+      :faithful => right
+      :reverses => right.reversed()
+      :drops_repeats => Set.of(right).keys()
+      :forgets_all => return
+      :forgets_last => right[..right.size - 1] + [last]
+      :loses_last => right[..right.size - 1]
+      :repeats_first => right.map(_ => right[0])
+      :adds_one => right + [v(0)]
+      :rewrites_twice => right.map(argument => replacement(argument))
+    }
+  }
+}
+
+// x = 1; if … { x = 2 }; print x; v4 = 7; v5 = 8; v6 = 9; v7 = use v4
+fn use_of_seven(habit: Habit, repeats: Size = 1) -> Function<Text, Op> {
+  var builder = Builder<Text, Op>.new()
+  (arm, join) = (builder.add_block(), builder.add_block())
+  for block in [entry, arm] { builder.write(block, "x", builder.append(block, Op {})) }
+  for (source, target) in [(entry, arm), (entry, join), (arm, join)] {
+    builder.jump(source, target)
+  }
+
+  _ = builder.append(join, Op { arguments: [builder.read(join, "x")] })
+  constants = List.filled_by(3, _ => builder.append(join, Op {}))
+  _ = builder.append(join, Op { arguments: List.filled(repeats, constants[0]), habit })
+  builder.finish().function
+}
+
+test "an instruction that doesn't rewrite its operand is named" {
+  function = use_of_seven(:forgets_all)
+  expect function.into_slots() fails WrongOperands { value: v(7) }
+  expect "{WrongOperands { value: v(7) }}"
+    == "the operands of v7 weren't rewritten to just their slots"
+}
+
+test "an instruction that rewrites its operand gets it, however often it's listed" {
+  converted = use_of_seven(each(Habit.faithful, Habit.drops_repeats), each(1, 2)).into_slots()
+  expect converted.blocks[2].steps[4] is :run(_, op)
+    and Set.of(op.arguments) == Set.of([converted.slots[v(4)]])
+}
