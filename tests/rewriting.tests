@@ -1,5 +1,7 @@
 // Converting instructions whose `rewrite_operands` may not do as it should.
-import ssa { Builder, Function, Instruction, Value, WrongOperands, entry }
+import random { Rng }
+import ssa { BasicBlock, Builder, Function, Instruction, Statement, Value, WrongOperands, entry }
+import ./drawn_functions { random_valid_function }
 import ./helpers { v }
 
 // The first three are harmless.
@@ -62,4 +64,46 @@ test "an instruction that rewrites its operand gets it, however often it's liste
   converted = use_of_seven(each(Habit.faithful, Habit.drops_repeats), each(1, 2)).into_slots()
   expect converted.blocks[2].steps[4] is :run(_, op)
     and Set.of(op.arguments) == Set.of([converted.slots[v(4)]])
+}
+
+fn with_habits<I: Instruction>(function: Function<Text, I>, edit rng: Rng) -> Function<Text, Op> {
+  blocks = function.blocks.map(block => BasicBlock {
+    merges: block.merges,
+    statements: block.statements.map(each => {
+      habit = Habit.all[rng.below(if rng.chance(0.3) { Habit.all.size } else { 3 })]
+      Statement {
+        value: each.value,
+        instruction: Op { arguments: each.instruction.operands(), habit },
+      }
+    }),
+    successors: block.successors,
+  })
+
+  Function { value_count: function.value_count, initial_values: function.initial_values, blocks }
+}
+
+test "converting names the first instruction that can run and would get the wrong slots" (
+  seed: u64,
+) {
+  var rng = random.new(seed)
+  for _ in 0..20 {
+    plain = random_valid_function(edit rng)
+    (right, function) = (plain.into_slots(), with_habits(plain, edit rng))
+    var wrong = List<Value>()
+    for index, block in right.blocks {
+      for at, step in block.steps {
+        :run(_, expected) = step else continue
+        var statement = copy function.blocks[index].statements[at]
+        statement.instruction.rewrite_operands(operand => right.slots.get(operand) else operand)
+        if Set.of(statement.instruction.arguments) != Set.of(expected.arguments) {
+          wrong.push(statement.value)
+        }
+      }
+    }
+
+    match wrong.first() {
+      some(value) => expect function.into_slots() fails WrongOperands { value }
+      none => expect function.into_slots().slots == right.slots
+    }
+  }
 }
