@@ -48,6 +48,9 @@
 
 ## Rules of the conversion to slots
 - It takes any function that the verifier accepts. Any other fails with the verifier's violation.
+- Otherwise it fails with `WrongOperands` if an instruction that can run doesn't list, once it's
+  rewritten, just the slots of the operands that it listed before. Order and repeats don't matter.
+  That names the first such instruction, by block and then position.
 - Slots are numbered from 0 with no gaps. Blocks keep their numbers, and their instructions in order.
 - A block that can't be reached is left empty, with no jumps, and its values get no slots.
 - A merge is kept only if an instruction that can run uses it, directly or through other merges. An

@@ -12,7 +12,8 @@ pub WrongOperands is Shown {
   }
 }
 
-// Returns a function with no merges that does the same, or fails as `verify` would.
+// Returns a function with no merges that does the same. It fails as `verify` would, or else names
+// the first instruction that can run and whose operands come out wrong, by block and then position.
 pub fn Function.into_slots(take self) -> SlotFunction<V, I> fails Violation | WrongOperands {
   claim if succeeds { (old self).is_valid() and result.does_the_same_as(old self) }
 
@@ -136,8 +137,8 @@ fn lay_out<V: Owned, I: Instruction>(
   take function: Function<V, I>,
   take plan: Plan,
   dominance: Dominance,
-) -> SlotFunction<V, I> {
-  claim result.follows(old plan, old function, dominance)
+) -> SlotFunction<V, I> fails WrongOperands {
+  claim if succeeds { result.follows(old plan, old function, dominance) }
 
   spec original = function
   block_count = function.blocks.size
@@ -180,8 +181,8 @@ fn Plan.lay_out_block<V: Owned, I: Instruction>(
   source: Block,
   block_count: Size,
   edit detours: List<SlotBlock<I>>,
-) -> SlotBlock<I> {
-  claim @is_layout(old block, source, result, block_count, detours)
+) -> SlotBlock<I> fails WrongOperands {
+  claim if succeeds { @is_layout(old block, source, result, block_count, detours) }
   claim keeps_detours(detours, old detours)
 
   var steps = @steps_for(take block.statements)
@@ -193,26 +194,40 @@ fn Plan.lay_out_block<V: Owned, I: Instruction>(
   SlotBlock { steps, successors: @divert(source, block.successors, block_count, edit detours) }
 }
 
-fn Plan.steps_for<I: Instruction>(self, take statements: List<Statement<I>>) -> List<SlotStep<I>> {
-  claim result.size == old statements.size
-  claim starts_with_statements(result, old statements, @slots)
+fn Plan.steps_for<I: Instruction>(self, take statements: List<Statement<I>>) -> List<SlotStep<I>>
+    fails WrongOperands {
+  claim if succeeds { result.size == old statements.size }
+  claim if succeeds { starts_with_statements(result, old statements, @slots) }
 
   var steps = List<SlotStep<I>>()
   for statement in take statements { steps.push(@step_for(statement)) }
   steps
 }
 
-fn Plan.step_for<I: Instruction>(self, take statement: Statement<I>) -> SlotStep<I> {
-  claim is_step_for(result, old statement, @slots)
+fn Plan.step_for<I: Instruction>(self, take statement: Statement<I>) -> SlotStep<I>
+    fails WrongOperands {
+  claim if succeeds { is_step_for(result, old statement, @slots) }
 
-  statement.instruction.rewrite_operands(operand => @slot_of(operand))
-  :run(@slot_of(statement.value), statement.instruction)
+  var expected = List<Slot>()
+  for operand in statement.instruction.operands() { expected.push(@slots[operand]) }
+  statement.instruction.rewrite_operands(operand => @slot_of(operand, expected))
+
+  actual = statement.instruction.operands()
+  if actual != expected and Set.of(actual) != Set.of(expected) {
+    fail WrongOperands { value: statement.value }
+  }
+
+  :run(@slots[statement.value], statement.instruction)
 }
 
-fn Plan.slot_of(self, value: Value) -> Slot {
-  claim @slots.get(value) == result
+// An instruction that rewrites an operand twice asks about one of its own slots. That's left for
+// the check of its operands to judge.
+fn Plan.slot_of(self, value: Value, own_slots: [Slot]) -> Slot {
+  claim if @slots.has(value) { @slots.get(value) == result }
 
-  @slots.get(value) else panic("`rewrite_operands` gave a value that `operands` leaves out")
+  if @slots.get(value) is some(slot) { return slot }
+  if own_slots.has(value) { return value }
+  panic("`rewrite_operands` gave a value that `operands` leaves out")
 }
 
 fn Plan.copy_steps<I: Instruction>(self, source: Block, target: Block) -> List<SlotStep<I>> {
