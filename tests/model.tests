@@ -302,3 +302,64 @@ test "jumps from unreachable blocks change nothing" (seed: u64, sealing: Sealing
       == cut.build(cut.turns(), sealing, edit rng).summary()
   }
 }
+
+// Lists a function with the gaps among its values' numbers closed up.
+fn closed_up(function: Function<Int, Op>) -> Text {
+  var listing = function.listing(), rank = function.definitions().count(each => each is not none)
+  for index, definition in reverse function.definitions() {
+    if definition is none { continue }
+    rank -= 1
+    listing = listing.replace("v{index}", "#{rank}")
+  }
+
+  listing
+}
+
+test "unreachable blocks might as well be left empty, all the way to slots" (
+  seed: u64,
+  sealing: Sealing,
+) {
+  var rng = random.new(seed)
+  for _ in 0..10 {
+    (program, turns) = draw(edit rng)
+    reachable = entered(program, _ => true)
+    var emptied = copy program
+    for index, edit block in emptied.blocks {
+      if not reachable.has(index) { block = Piece {} }
+    }
+
+    var full = program.build(turns, sealing, edit rng).built.function
+    var bare =
+      emptied.build(turns.filter(turn => reachable.has(turn)), sealing, edit rng).built.function
+    for _ in 0..2 {
+      expect closed_up(full) == closed_up(bare)
+      expect full.into_slots().listing() == bare.into_slots().listing()
+
+      source =
+        rng.choice(reachable.filter(index => bare.blocks[index].successors.size > 0)) else break
+      jump = ssa.Jump { source: b(source), position: 0 }
+      expect full.drop_jumps([jump]).size == bare.drop_jumps([jump]).size
+    }
+  }
+}
+
+test "merges and initial values go by when live code first names their variables" (seed: u64) {
+  var rng = random.new(seed)
+  for _ in 0..10 {
+    (program, turns) = draw(edit rng)
+    reachable = entered(program, _ => true)
+    var named = Set<Int>()
+    for place in program.places(turns).filter(place => reachable.has(place.block)) {
+      step = program.blocks[place.block].steps[place.step]
+      named.extend(step.reads)
+      if step.writes is some(variable) { named.add(variable) }
+    }
+
+    function = program.build(turns, :late, edit rng).built.function
+    var orders = function.blocks.map(block => block.merges.map(merge => merge.variable))
+    orders.push(function.initial_values.map(initial => initial.variable))
+    for order in orders {
+      expect order == named.keys().filter(variable => order.has(variable))
+    }
+  }
+}
