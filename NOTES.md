@@ -12,7 +12,8 @@
    variable. Every other read that can run resolves to one definition.
 3. Sealing early or late makes no difference to the result.
 4. No merge of just one value survives.
-5. Code that can't run has no effect on code that can: it causes no merge and no report.
+5. Code that can't run has no effect on code that can, from describing through to converting, apart
+   from the numbers of values and blocks. It causes no merge and no report.
 6. The verifier accepts a function only if each value is defined once and is below `value_count`,
    every path to a use passes its definition, and each merge has one input for each predecessor. It
    accepts what the builder makes.
@@ -43,6 +44,8 @@
 - Every read that can run gets its merges, even if nothing uses it. Unused instructions stay.
 - The numbers of reads are left unused in the result. Merges and initial values are numbered after
   all the values that the builder returned.
+- A block's merges, and the initial values, are in the order that their variables were first read or
+  written in a block that can be reached when the function is finished.
 - A merge names the variable that it was made for. Variables that were copied from it may share it.
 - To the verifier, a block that can't be reached may use any value that's defined somewhere.
 

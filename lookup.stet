@@ -31,6 +31,8 @@ pub type Lookup {
   // described.
   latest: List<Map<Block, Source>> = [],
   pub readonly merges: List<Candidate> = [],
+  // The block and the variable of each read and write, in the order that they were made.
+  pub readonly mentions: List<(Block, Size)> = [],
 }
 
 pub fn Lookup.new() -> Lookup { Lookup {} }
@@ -45,6 +47,8 @@ pub fn Lookup.add_variable(edit self) -> Size {
   @latest.push(Map())
   @latest.size - 1
 }
+
+pub fn Lookup.variable_count(self) -> Size { @latest.size }
 
 pub fn Lookup.is_sealed(self, block: Block) -> Bool { @waiting[block.index] is none }
 
@@ -81,10 +85,12 @@ pub fn Lookup.seal(edit self, block: Block) {
 }
 
 pub fn Lookup.write(edit self, block: Block, variable: Size, value: Value) {
+  @mentions.push((block, variable))
   @latest[variable][block] = :written(value)
 }
 
 pub fn Lookup.read(edit self, block: Block, variable: Size) -> Source {
+  @mentions.push((block, variable))
   (source, unfilled) = @search(block, variable)
   if unfilled is some(merge) { @complete(merge) }
   source

@@ -27,8 +27,8 @@ pub data Resolution {
 // The nodes are the builder's values, then `merges`, and then the root.
 type Nodes {
   first_merge: Size,
-  // The reachable merges that haven't been removed. They're sorted by block and variable, so that
-  // the result doesn't depend on when the blocks were sealed.
+  // The reachable merges that haven't been removed. They're sorted by block and then by their
+  // variables' ranks, so that the result doesn't depend on when the blocks were sealed.
   merges: List<MergeId>,
   // The node that stands for each merge, whether or not it has been removed.
   by_merge: SideTable<MergeId, u32?>,
@@ -66,7 +66,8 @@ fn Nodes.number(edit lookup: Lookup, first_merge: Size, dominance: Dominance) ->
     if merge.replacement is none and dominance.is_reachable(merge.block) { merges.push(id) }
   }
 
-  merges.sort_by(id => (lookup.merges[id].block.index, lookup.merges[id].variable))
+  ranks = variable_ranks(lookup, dominance)
+  merges.sort_by(id => (lookup.merges[id].block.index, ranks[lookup.merges[id].variable]))
 
   var by_merge = SideTable<MergeId, u32?>.filled(lookup.merges, none)
   for rank, id in merges { by_merge[id] = u32(first_merge + rank) }
@@ -78,6 +79,17 @@ fn Nodes.number(edit lookup: Lookup, first_merge: Size, dominance: Dominance) ->
   }
 
   Nodes { first_merge, merges, by_merge }
+}
+
+// Ranks the variables by their first read or write that can run. Their own numbers won't do, since
+// dead code takes those too, and the order of merges decides which of them get to share slots.
+fn variable_ranks(lookup: Lookup, dominance: Dominance) -> List<Size> {
+  var ranks = List<Size>.filled(lookup.variable_count(), lookup.mentions.size)
+  for at, (block, variable) in reverse lookup.mentions {
+    if dominance.is_reachable(block) { ranks[variable] = at }
+  }
+
+  ranks
 }
 
 fn Nodes.root(self) -> Size { @first_merge + @merges.size }
