@@ -166,6 +166,41 @@ test "a block or a position that's out of range names no jump" {
   expect function.drop_jumps([wrong, jump(0, 3)]) fails NoSuchJump { jump: wrong }
 }
 
+// x = 1; if … { x = 2 }; print x. Nothing jumps to b3, which is described with two jumps.
+fn with_dead_branch() -> Function<Text, Op> {
+  var script = script_of(6)
+  set(edit script, 0, "x", :constant(1))
+  end(edit script, 0, [1, 2])
+  set(edit script, 1, "x", :constant(2))
+  end(edit script, 1, [2])
+  print(edit script, 2, "x")
+  end(edit script, 3, [4, 5])
+  script.finish().function
+}
+
+test "a jump from a block that can't be reached is accepted, and has no effect" {
+  var function = with_dead_branch(), expected = with_dead_branch()
+  dead = jump(3, each(0, 7, Int.max_value()))
+  expect function.drop_jumps([jump(0, 0), dead]) == expected.drop_jumps([jump(0, 0)])
+  expect function == expected
+  expect function.blocks[2].statements[0].instruction == :print(v(0))
+
+  expect function.drop_jumps([jump(1, 0)]).is_empty()
+  expect function == expected
+}
+
+fn expect_missing(jumps: [Jump], missing: Jump) {
+  var function = with_dead_branch()
+  expect function.drop_jumps(jumps) fails NoSuchJump { jump: missing }
+  expect function == with_dead_branch()
+}
+
+test "dead code excuses no other missing jump" {
+  expect_missing([jump(3, 7), jump(2, 0), jump(9, 0)], jump(2, 0))
+  expect_missing([jump(3, -1)], jump(3, -1))
+  expect_missing([jump(0, 0), jump(1, 1)], jump(1, 1))
+}
+
 test "an invalid function is refused first, even if dropping the jumps would mend it" {
   var function = three_arms()
   function.blocks[4].statements[0].instruction = :print(v(2))
