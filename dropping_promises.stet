@@ -3,9 +3,18 @@
 
 part of ssa
 
+// A block that can't be reached may have been emptied, so it could have had any number of jumps.
 spec fn Function.lacks(self, jump: Jump) -> Bool {
   block = @blocks.get(jump.source.index) else return true
-  block.successors.get(jump.position) is none
+  jump.position < 0 or (jump.position >= block.successors.size and @can_reach(jump.source))
+}
+
+spec fn Function.can_reach(self, block: Block) -> Bool {
+  any route: Route { @is_path_to(route.path, block) }
+}
+
+spec fn Function.is_path_to(self, path: [Block], block: Block) -> Bool {
+  @is_path(path) and path.last() == block
 }
 
 // Whether the function has just the original's paths that avoid the jumps, and runs alike on each.

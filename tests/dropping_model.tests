@@ -1,7 +1,8 @@
 // Checks the dropping of jumps against a plain model, which shares no code with it, and against
 // building a program that never had those jumps.
+import graph
 import random { Rng }
-import ssa { BasicBlock, Block, Function, Jump, Value, entry }
+import ssa { BasicBlock, Block, Function, Jump, NoSuchJump, Value, entry }
 import ./drawn_functions { random_valid_function }
 import ./helpers { Op, b }
 import ./programs { random_program }
@@ -141,6 +142,35 @@ test "a function that's made by hand loses its jumps by the rules" (seed: u64) {
   for _ in 0..10 { expect_rules(random_valid_function(edit rng), edit rng) }
 }
 
+fn target_of(function: Function<Text, Op>, jump: Jump) -> Block? {
+  try (try function.blocks.get(jump.source.index)).successors.get(jump.position)
+}
+
+test "just the first jump that's missing from live code or out of range is refused" (seed: u64) {
+  var rng = random.new(seed)
+  for _ in 0..20 {
+    var function = random_valid_function(edit rng)
+    count = function.blocks.size
+    jumps = List.filled_by(1 + rng.below(3), _ => Jump {
+      source: b(rng.below(count + 1)),
+      position: rng.below(5) - 1,
+    })
+
+    reachable = graph.reachable([entry], block => function.blocks[block.index].successors)
+    live = jumps.filter(
+      jump => jump.position < 0 or jump.source.index >= count or reachable.has(jump.source)
+    )
+    match live.first_where(jump => target_of(function, jump) is none) {
+      some(jump) => expect function.drop_jumps(jumps) fails NoSuchJump { jump }
+      none => {
+        var expected = copy function
+        expect function.drop_jumps(jumps) == expected.drop_jumps(live)
+        expect function == expected
+      }
+    }
+  }
+}
+
 // Names a value without its number, since two builds number their merges differently.
 fn name_of(function: Function<Int, Op>, value: Value) -> Text {
   match function.definitions()[value.index] else panic("the value is defined") {
@@ -155,7 +185,16 @@ test "each read comes to the definition that it would have had without the jumps
   for _ in 0..5 {
     var program = random_program(edit rng, 10)
     var outcome = program.build(program.turns(), :late, edit rng)
-    jumps = random_jumps(outcome.built.function, edit rng)
+
+    // These are chosen as a compiler would, from the description, so some are in dead code.
+    var jumps = List<Jump>()
+    for index, block in program.blocks {
+      for position in 0..block.successors.size {
+        if rng.chance(0.1) { jumps.push(Jump { source: b(index), position }) }
+      }
+    }
+
+    jumps.append(random_jumps(outcome.built.function, edit rng))
     replacements = outcome.built.function.drop_jumps(jumps)
 
     for index, edit block in program.blocks { remove_listed(edit block.successors, index, jumps) }
