@@ -75,7 +75,9 @@
 - It takes any function that the verifier accepts. Any other fails with the verifier's violation.
   Otherwise it fails with the first listed jump whose block or position doesn't exist, if any.
 - Positions count from 0, among the successors as they stand before the call. The list's order and
-  repeats make no difference to the result. A jump from a block that can't be reached may be listed.
+  repeats make no difference to the result.
+- If a listed block exists but can't be reached before the call, any position from 0 up is accepted,
+  and has no effect.
 - The other successors keep their order and any repeats.
 - Every block that then can't be reached is left empty, with no jumps, even if it couldn't be before.
 - A merge loses its input for each block that no longer jumps to the merge's block.

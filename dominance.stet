@@ -20,7 +20,7 @@ type Tree { positions: List<Size?>, blocks: List<Size>, parents: List<Size> }
 // Takes the predecessors of each block.
 pub fn Dominance.of(predecessors: [List<Block>]) -> Dominance {
   require predecessors.size > 0
-  claim result.fits(predecessors)
+  claim result.fits(predecessors) and result.has_ways_in(predecessors)
 
   confirm(proposed_tree(predecessors), predecessors) else panic("the dominator tree is wrong")
 }
@@ -65,16 +65,20 @@ fn proposed_tree(predecessors: [List<Block>]) -> Tree {
     tree.positions[block] = position
     tree.blocks.push(block)
     tree.parents.push(parent)
-    for child in children.successors(block) { stack.push((child, position)) }
+
+    // Keeping the children in depth-first order puts each block after one of its predecessors.
+    for child in reverse children.successors(block) { stack.push((child, position)) }
   }
 
   tree
 }
 
 // Returns none unless each jump from a reachable block comes from inside the subtree of its
-// target's parent. That leaves no way into any subtree but through its root.
+// target's parent. That leaves no way into any subtree but through its root. Each block in the tree
+// also needs a jump from an earlier one, so that it really can be reached.
 fn confirm(tree: Tree, predecessors: [List<Block>]) -> Dominance? {
   claim if result is some(dominance) { dominance.fits(predecessors) }
+  claim if result is some(dominance) { dominance.has_ways_in(predecessors) }
 
   if tree.positions.size != predecessors.size or tree.positions[entry.index] != 0 { return none }
 
@@ -91,6 +95,12 @@ fn confirm(tree: Tree, predecessors: [List<Block>]) -> Dominance? {
       parent = tree.parents[to]
       if parent > to or not parent <= origin < ends[parent] { return none }
     }
+  }
+
+  for target in 1..predecessors.size {
+    block = Block { index: u32(target) }
+    has_way_in = predecessors[target].any(source => dominance.precedes(source, block))
+    if dominance.is_reachable(block) and not has_way_in { return none }
   }
 
   dominance
@@ -129,6 +139,14 @@ pub spec fn Dominance.fits(self, predecessors: [List<Block>]) -> Bool {
   }
 }
 
+pub spec fn Dominance.has_ways_in(self, predecessors: [List<Block>]) -> Bool {
+  every target in 1..predecessors.size {
+    if @has_position(target) {
+      any source in predecessors[target] { @is_before(source.index, target) }
+    }
+  }
+}
+
 pub spec fn Dominance.fits_entry(self, block_count: Int) -> Bool {
   @positions.size == block_count
     and block_count > 0
@@ -149,6 +167,11 @@ pub spec fn Dominance.allows_jump(self, source: Int, target: Int) -> Bool {
 
 pub spec fn Dominance.has_position(self, block: Int) -> Bool {
   0 <= block < @positions.size and @positions[block] is not none
+}
+
+pub spec fn Dominance.place(self, block: Int) -> Int {
+  position = @positions.get(block) else return 0
+  position else 0
 }
 
 // Whether `inner` is in the subtree of `outer`.

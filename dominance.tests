@@ -41,4 +41,7 @@ test "a wrong tree isn't believed" {
   expect confirm(Tree { ..right, parents: [0, 0, 0, 2] }, diamond) is none
   expect confirm(Tree { ..right, positions: [0, 1, 2, none] }, diamond) is none
   expect confirm(Tree { ..right, positions: [0, 1, 2, 2] }, diamond) is none
+
+  // Nothing jumps to the join.
+  expect confirm(right, [diamond[0], diamond[1], diamond[2], []]) is none
 }

@@ -20,7 +20,8 @@ pub NoSuchJump is Shown {
 // value. The result maps each such merge to its value, in case you keep tables of your own.
 //
 // It fails as `verify` would, or else with the first listed jump that doesn't exist. A call that
-// fails changes nothing.
+// fails changes nothing. If a block can't be reached before the call, any position from 0 up may be
+// listed for it, with no effect.
 pub fn Function.drop_jumps(edit self, jumps: [Jump]) -> ignorable Map<Value, Value>
     fails Violation | NoSuchJump {
   spec missing = jumps.first_where(each => (old self).lacks(each))
@@ -31,11 +32,7 @@ pub fn Function.drop_jumps(edit self, jumps: [Jump]) -> ignorable Map<Value, Val
   claim if succeeds { @is_valid() and @has_no_merge_of_one_value() }
   claim if succeeds { @is_what_remains_of(old self, Set.of(jumps), result) }
 
-  @verify()
-  for jump in jumps {
-    block = @blocks.get(jump.source.index) else fail NoSuchJump { jump }
-    if not 0 <= jump.position < block.successors.size { fail NoSuchJump { jump } }
-  }
+  @check_jumps(jumps)
 
   {
     tables = @cut(Set.of(jumps))
@@ -45,6 +42,23 @@ pub fn Function.drop_jumps(edit self, jumps: [Jump]) -> ignorable Map<Value, Val
     replacements
   } catch flaw {
     panic("dropping jumps made a wrong function: {flaw}")
+  }
+}
+
+fn Function.check_jumps(self, jumps: [Jump]) fails Violation | NoSuchJump {
+  spec missing = jumps.first_where(each => @lacks(each))
+
+  claim if fails NoSuchJump(mistake) { @is_valid() and missing == mistake.jump }
+  claim if succeeds { @is_valid() and missing is none }
+
+  tables = @verified_tables()
+  for jump in jumps {
+    block = @blocks.get(jump.source.index) else fail NoSuchJump { jump }
+    can_run = tables.scopes.dominance.is_reachable(jump.source)
+    proof reachability_is_exact(self, tables, jump.source)
+    if jump.position < 0 or (can_run and jump.position >= block.successors.size) {
+      fail NoSuchJump { jump }
+    }
   }
 }
 

@@ -56,6 +56,10 @@ fn Function.verified_tables(self, take known: Dominance? = none) -> Tables fails
   proved require if known is some(dominance) { fits_blocks(dominance, @blocks) }
   claim if succeeds { @is_valid() and @has_tables(result) }
   claim if succeeds { @is_within(result.scopes) }
+  claim if succeeds and old known is none {
+    result.scopes.dominance.has_ways_in(result.predecessors)
+  }
+
   claim if succeeds and old known is some(given) { identical(result.scopes.dominance, given) }
 
   first = @blocks.first() else fail :no_entry

@@ -1,6 +1,64 @@
-// Shows that cutting jumps, and then replacing merges, changes no value on any path that's left.
+// Shows that the dominator tree has just the blocks that a path comes to, and that cutting jumps,
+// and then replacing merges, changes no value on any path that's left.
 
 part of ssa
+
+proof fn block_in_tree_has_path<V: Owned, I: Instruction>(
+  function: Function<V, I>,
+  tables: Tables,
+  block: Block,
+) {
+  require function.has_tables(tables), tables.scopes.dominance.has_ways_in(tables.predecessors)
+  require tables.scopes.dominance.has_position(block.index)
+  decreases tables.scopes.dominance.place(block.index)
+  claim function.can_reach(block)
+
+  sources = tables.predecessors[block.index]
+  if sources.first_where(it => tables.scopes.dominance.is_before(it.index, block.index))
+      is some(source) {
+    block_in_tree_has_path(function, tables, source)
+    prove every route: Route {
+      if function.is_path_to(route.path, source) { function.can_reach(block) }
+    } by {
+      reaches_by_route(function, Route { path: route.path + [block] }, block)
+    }
+  } else {
+    reaches_by_route(function, Route { path: [entry] }, block)
+  }
+}
+
+proof fn reaches_by_route<V: Owned, I: Instruction>(
+  function: Function<V, I>,
+  route: Route,
+  block: Block,
+) {
+  require function.is_path_to(route.path, block)
+  claim function.can_reach(block)
+}
+
+proof fn reachability_is_exact<V: Owned, I: Instruction>(
+  function: Function<V, I>,
+  tables: Tables,
+  block: Block,
+) {
+  require function.has_tables(tables), tables.scopes.dominance.has_ways_in(tables.predecessors)
+
+  spec is_in_tree = tables.scopes.dominance.has_position(block.index)
+  claim function.can_reach(block) == is_in_tree
+
+  if is_in_tree { block_in_tree_has_path(function, tables, block) }
+  prove every route: Route {
+    if function.is_path_to(route.path, block) { is_in_tree }
+  } by {
+    passes_dominators(
+      tables.scopes.dominance,
+      tables.predecessors,
+      route.path,
+      route.path.size - 1,
+      entry,
+    )
+  }
+}
 
 spec fn merges_value<V: Owned>(merges: [Merge<V>], value: Value) -> Bool {
   any merge in merges { merge.value == value }
