@@ -80,6 +80,22 @@ test "a value that outlives its loop has the back jump's copy put in a new block
   expect run(converted) == [2]
 }
 
+test "an instruction that stands for a jump gets its operand before the copies change it" {
+  var script = script_of(3)
+  set(edit script, 0, "x", :constant(1))
+  set(edit script, 0, "y", :constant(5))
+  end(edit script, 0, [1, 2], :choice)
+  old_x = script.read(b(1), "x")
+  script.write(b(1), "x", script.read(b(1), "y"))
+  end(edit script, 1, [2], :leave(old_x))
+  for variable in ["x", "y"] { print(edit script, 2, variable) }
+
+  converted = script.finish().function.into_slots()
+  expect converted.blocks[1].steps is [:run(_, :leave(_)), :copy(_)]
+  expect copies(converted) == [0, 1, 0]
+  expect run(converted, [0]) == [1, 5, 5]
+}
+
 test "repeated jumps share one new block" {
   var script = script_of(3)
   set(edit script, 0, "x", :constant(1))

@@ -3,13 +3,15 @@ import ssa { Builder, Function, Instruction, SlotFunction, Value, entry }
 import ./helpers { b }
 
 // A branch goes to its block's first successor if its value isn't 0. A choice takes its successor
-// from the choices that the run was given.
+// from the choices that the run was given. A leave stands for its block's only jump, and prints
+// its value.
 pub type Op =
   | constant(Int)
   | add(Value, Value)
   | less(Value, Value)
   | print(Value)
   | branch(Value)
+  | leave(Value)
   | choice
 
 pub Op is Instruction {
@@ -17,7 +19,7 @@ pub Op is Instruction {
     match self {
       :constant(_) | :choice => []
       :add(left, right) | :less(left, right) => [left, right]
-      :print(value) | :branch(value) => [value]
+      :print(value) | :branch(value) | :leave(value) => [value]
     }
   }
 
@@ -28,13 +30,14 @@ pub Op is Instruction {
       :less(left, right) => self = :less(replacement(left), replacement(right))
       :print(value) => self = :print(replacement(value))
       :branch(value) => self = :branch(replacement(value))
+      :leave(value) => self = :leave(replacement(value))
     }
   }
 }
 
 pub type Script = Builder<Text, Op>
 
-// Returns what's printed.
+// Runs a function as README.md says to, and returns what's printed.
 pub fn run(
   function: SlotFunction<Text, Op>,
   choices: [Int] = [],
@@ -46,13 +49,13 @@ pub fn run(
   var printed = List<Int>(), here = entry, chosen = 0
   loop {
     var way = 0
-    for step in function.blocks[here.index].steps {
+    for step in function.blocks[here.index].steps.sorted_by(it => it is :run(_, :leave(_))) {
       match step {
         :copy(each) => slots[each.to] = slots[each.from]
         :run(slot, :constant(number)) => slots[slot] = number
         :run(slot, :add(left, right)) => slots[slot] = slots[left] + slots[right]
         :run(slot, :less(left, right)) => slots[slot] = Int(slots[left] < slots[right])
-        :run(_, :print(value)) => printed.push(slots[value])
+        :run(_, :print(value)) | :run(_, :leave(value)) => printed.push(slots[value])
         :run(_, :branch(value)) => way = Int(slots[value] == 0)
         :run(_, :choice) => {
           way = choices[chosen]
