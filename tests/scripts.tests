@@ -49,7 +49,7 @@ pub fn run(
   var printed = List<Int>(), here = entry, chosen = 0
   loop {
     var way = 0
-    for step in function.blocks[here.index].steps.sorted_by(it => it is :run(_, :leave(_))) {
+    for step in function.blocks[here.index].steps {
       match step {
         :copy(each) => slots[each.to] = slots[each.from]
         :run(slot, :constant(number)) => slots[slot] = number
