@@ -94,6 +94,9 @@
 - The verifier takes 16 bytes for each number below `value_count`, used or not: 2.1 GB for a
   one-block function whose values are numbered by address (0x8048000).
 - A function of 100,000 blocks and 50 variables, or a merge of 100,000 inputs, converts in seconds.
-- Converting needs memory for each block in which a merge, or a value that shares its slot, is live:
-  750 MB for 4,000 constants from the entry that are each merged in one of 4,000 `if`s.
+- So does a chain of `else if` of that size that chooses among constants from the entry, with one join
+  or one for each `if`, in memory that grows about in step with its length.
+- Converting can need memory for each block in which a merge or one of its inputs is live: 900 MB for
+  the results of 4,000 `if`s that are all used at the end. It's the same for 4,000 constants that are
+  merged and then used again, in a branch off the function's longest path.
 - Tens of thousands of jumps are dropped from a function of 100,000 blocks in seconds at most.
