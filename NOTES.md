@@ -1,10 +1,9 @@
 # Notes
 
 ## Open questions about the spec
-1. Should `drop_jumps` remove a merge that's left with just one value, as after `if false`? The
-   ticket only says that a merge loses inputs, but keeping it would break rules 4 and 5. So it's
-   removed, and its uses get that value. The same goes for one that you made by hand, even if it
-   lost no input. `built.resolve` may still name such a merge, so the call returns the replacements.
+1. Should converting fail, and not panic, if `rewrite_operands` asks about a value that `operands`
+   leaves out, and that has no slot? It still panics, even if the listed operands would come out wrong
+   too. There's no slot to give, and a made-up one could pass the check and be read with no warning.
 
 ## Rules that must always hold
 1. Along any path from the entry, a read gives the value that an ordinary variable would hold.
@@ -47,6 +46,10 @@
 - A block's merges, and the initial values, are in the order that their variables were first read or
   written in a block that can be reached when the function is finished.
 - A merge names the variable that it was made for. Variables that were copied from it may share it.
+- `built.resolve` answers for the function as it was finished. It doesn't follow later edits, and
+  panics on a new value that was taken from a copy of the function.
+- A statement that a user adds needs a new number, never a read's. The verifier accepts a read's
+  number, but `built.resolve` still takes it for the read.
 - To the verifier, a block that can't be reached may use any value that's defined somewhere.
 
 ## Rules of the conversion to slots
@@ -64,6 +67,9 @@
   it without defining it again. A merge uses an input only on that input's jump. A block's merges are
   defined together, as are the initial values.
 - Values that no kept merges connect never share a slot.
+- A slot holds a value only while an instruction needs it, so a value that's wanted later must be an
+  operand.
+- Every instruction runs where it's listed, and only the transfer of control comes after the copies.
 - A jump gets one copy for each kept merge whose input is in another slot, and at most one more for
   each cycle among them. One spare slot, the last, serves all the cycles, and is there only if used.
 - If a jump's source has exactly one jump, the copies follow its instructions. Otherwise they go in a
@@ -82,15 +88,18 @@
 - Every block that then can't be reached is left empty, with no jumps, even if it couldn't be before.
 - A merge loses its input for each block that no longer jumps to the merge's block.
 - Then each merge, or group of merges, that takes in only one value is removed, and its uses get that
-  value, even if no jump was listed. Other merges stay, used or not, with their inputs in order.
+  value, even if it was made by hand or no jump was listed. Other merges stay, used or not, with their
+  inputs in order.
 - Blocks and the remaining values keep their numbers, and `value_count` and the initial values stay.
   So does an instruction that stood for the branch.
 - `built.resolve` and the lists in `built` still describe the function as it was finished. The call
   returns what stands for each merge that it removed from a block that can still be reached.
 
 ## Limits
-- Building needs memory for each block that a variable is live in: 4.6 GB for 8,000 variables across
-  8,000 `if`s, though no merge is needed.
+- Building grows with the blocks and the jumps, times the variables that are live there, even if no
+  merge is needed: 4.6 GB for 8,000 variables across 8,000 `if`s, and 3.2 GB for 200 variables across
+  1,000 blocks that all jump to each other.
+- A local that's set on only some paths is live back to the entry: 8.1 GB to build 8,000 in a row.
 - The verifier takes 16 bytes for each number below `value_count`, used or not: 2.1 GB for a
   one-block function whose values are numbered by address (0x8048000).
 - A function of 100,000 blocks and 50 variables, or a merge of 100,000 inputs, converts in seconds.

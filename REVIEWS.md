@@ -1,5 +1,7 @@
 # Reviews
 
+The bug below has been fixed, and the nine questions are settled. NOTES.md has the rules and limits.
+
 ## 2027-01-06, of bdedc2a
 One bug, of time and memory. No wrong answer was found.
 

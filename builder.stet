@@ -94,7 +94,8 @@ pub type Built<V: Owned, I: Instruction> {
 }
 
 // Returns the definition that a read stands for, and any other value of the function unchanged.
-// It's none for a read or an instruction that was in an unreachable block.
+// It's none for a read or an instruction that was in an unreachable block. It answers for the
+// function as it was finished, so it doesn't follow later edits or take new values from a copy.
 pub fn Built.resolve(self, value: Value) -> Value? {
   // The user may have renumbered the function, and lowered its count.
   require value.index < @function.value_count or value.index < @definitions.size

@@ -10,7 +10,8 @@ pub type Slot = Value
 pub data SlotFunction<V: Owned, I: Instruction> {
   // The slots are numbered from 0, with no gaps.
   slot_count: u32,
-  // The slot of each of the original function's values that has one.
+  // The slot of each of the original function's values that has one. A slot holds a value only
+  // while an instruction needs it.
   slots: Map<Value, Slot>,
   initial_slots: List<InitialSlot<V>>,
   // The original blocks, and then the new ones, which only hold copies.
@@ -21,6 +22,8 @@ pub data SlotFunction<V: Owned, I: Instruction> {
 pub data InitialSlot<V: Owned> { slot: Slot, variable: V }
 
 // A block's steps run one at a time, and then it jumps to one of its successors, if it has any.
+// Every instruction runs where it's listed, and only the transfer of control comes after the
+// copies.
 pub data SlotBlock<I: Instruction> { steps: List<SlotStep<I>> = [], successors: List<Block> = [] }
 
 // An instruction's operands are slots. It reads them all, and then puts its result in the slot
