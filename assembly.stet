@@ -92,9 +92,9 @@ spec fn reaches_successors<V: Owned, I: Instruction>(
   dominance: Dominance,
   blocks: [BasicBlock<V, I>],
 ) -> Bool {
-  dominance.has_position(0) and every index, block in blocks {
-    if dominance.has_position(index) {
-      every target in block.successors { dominance.has_position(target.index) }
+  dominance.has_position(0) and every source: Block {
+    if source.index < blocks.size and dominance.has_position(source.index) {
+      every target in blocks[source.index].successors { dominance.has_position(target.index) }
     }
   }
 }

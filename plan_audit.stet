@@ -19,7 +19,7 @@ fn Plan.audit<V: Owned, I: Instruction>(self, function: Function<V, I>, tables: 
     @check_owner<V, I>(proof_only(function), owner, tables.scopes)
   }
 
-  for index, block in function.blocks {
+  for index in 0..function.blocks.size {
     invariant every here: Block {
       if here.index < index and tables.scopes.dominance.has_position(here.index) {
         @is_sound_block(function, here)
@@ -27,12 +27,24 @@ fn Plan.audit<V: Owned, I: Instruction>(self, function: Function<V, I>, tables: 
     }
 
     source = Block { index: u32(index) }
-    if not tables.scopes.dominance.is_reachable(source) { continue }
-
-    var held = @held_at_start(function, source)
-    @check_statements(function, source, edit held)
-    for target in Set.of(block.successors) { @check_jump(function, source, target, held) }
+    if tables.scopes.dominance.is_reachable(source) { @check_block(function, source) }
   }
+}
+
+fn Plan.check_block<V: Owned, I: Instruction>(self, function: Function<V, I>, source: Block)
+    fails PlanFlaw {
+  proved require source.index < function.blocks.size
+  proved require every target in function.blocks[source.index].successors {
+    @nesting.allows_jump(source.index, target.index)
+  }
+
+  claim if succeeds { @is_sound_block(function, source) }
+  claim if succeeds and source == entry { @parts_initial_values(function.initial_values) }
+
+  block = function.blocks[source.index]
+  var held = @held_at_start(function, source)
+  @check_statements(function, source, edit held)
+  for target in Set.of(block.successors) { @check_jump(function, source, target, held) }
 }
 
 fn Plan.check_owner<V: Owned, I: Instruction>(
