@@ -20,12 +20,6 @@ fn Plan.audit<V: Owned, I: Instruction>(self, function: Function<V, I>, tables: 
   }
 
   for index in 0..function.blocks.size {
-    invariant every here: Block {
-      if here.index < index and tables.scopes.dominance.has_position(here.index) {
-        @is_sound_block(function, here)
-      }
-    }
-
     source = Block { index: u32(index) }
     if tables.scopes.dominance.is_reachable(source) { @check_block(function, source) }
   }

@@ -111,9 +111,7 @@ fn Function.spread(
       every target in onward[unwritten.members[at].index] { unwritten.members.has(target) }
     }
 
-    for at, target in onward[source.index] {
-      invariant every added in 0..at { unwritten.members.has(onward[source.index][added]) }
-
+    for target in onward[source.index] {
       proof arrives_by_jump(@blocks, accesses, source, target)
       unwritten.add(target)
     }

@@ -472,7 +472,6 @@ proof fn held_value_is_in_its_slot<V: Owned, I: Instruction>(
     before = original.up_to_source(path)
     follows_original_path(converted, original, plan, dominance, before)
     source = before[before.size - 1]
-    prove plan.is_sound_jump(original, source, here)
     jump_brings_owner(plan, original, source, here, value, slot)
     input = if block.merges.first_where(each => each.value == value) is some(merge) {
       merge.inputs.get(source) else value

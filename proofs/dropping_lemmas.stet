@@ -311,7 +311,6 @@ proof fn stand_in_is_passed<V: Owned, I: Instruction>(
   claim function.passed_in(path, other) == stand_in(replacements, cut.passed_in(path, value))
 
   block_is_listed(cut, scopes, here)
-  prove is_replaced(after, before, replacements)
 
   // A replacement comes before its merge, which dominates this block, so it isn't defined again
   // here.
