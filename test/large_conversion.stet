@@ -37,6 +37,12 @@ type Shape =
   | fallbacks
   | outer_joins_first
   | inner_joins_first
+  | chain_then_uses
+  | switch_then_uses
+  | four_chains
+  | uses_beside_a_row
+  | fallbacks_then_uses
+  | two_chains_in_a_loop
 
 data Counts { slots: Int, copies: Int = 0, new_blocks: Int = 0 }
 
@@ -52,6 +58,38 @@ fn set(edit script: Script, block: Block, variable: Int, operand: Value? = none)
 
 fn use(edit script: Script, block: Block, variable: Int) {
   _ = script.append(block, Op { operand: script.read(block, variable) })
+}
+
+fn make_constants(edit script: Script, count: Size) -> List<Value> {
+  List.filled_by(count, _ => script.append(entry, Op {}))
+}
+
+fn use_all(edit script: Script, block: Block, constants: [Value]) {
+  for constant in constants { _ = script.append(block, Op { operand: constant }) }
+}
+
+// The last is a chain whose arms have `x = f() or K[i]`, and not just `x = K[i]`.
+type Choice = switch | chain | chain_with_fallbacks
+
+// Has an arm for each constant. Returns their join, which uses the one that was chosen.
+fn choose(edit script: Script, source: Block, constants: [Value], choice: Choice) -> Block {
+  var last = block_after(edit script, [source]), arms = List<Block>()
+  for constant in constants {
+    var arm = block_after(edit script, [last])
+    if choice is :chain_with_fallbacks {
+      set(edit script, arm, 0)
+      arms.push(arm)
+      arm = block_after(edit script, [arm])
+    }
+
+    script.write(arm, 0, constant)
+    arms.push(arm)
+    if choice is not :switch { last = block_after(edit script, [last]) }
+  }
+
+  join = block_after(edit script, arms)
+  use(edit script, join, 0)
+  join
 }
 
 // Describes a shape, and returns what it should convert to.
@@ -205,6 +243,64 @@ fn describe(edit script: Script, shape: Shape, size: Size) -> Counts {
 
       use(edit script, last, 0)
       Counts { slots: arms.size + 1, copies: arms.size - 1 }
+    }
+    // In the rest, the constants that a wide merge chooses among are used again.
+    :chain_then_uses | :switch_then_uses => {
+      (count, choice) = if shape is :chain_then_uses {
+        (size / 2, Choice.chain)
+      } else {
+        (size, Choice.switch)
+      }
+
+      constants = make_constants(edit script, count)
+      join = choose(edit script, entry, constants, choice)
+      use_all(edit script, join, constants)
+      Counts { slots: 2 * count + 2, copies: count }
+    }
+    // Each of two branches has two chains in a row.
+    :four_chains => {
+      constants = make_constants(edit script, size * 12 / 100)
+      end = script.add_block()
+      for _ in 0..2 {
+        first_join = choose(edit script, entry, constants, :chain)
+        second_join = choose(edit script, first_join, constants, :chain)
+        script.jump(second_join, end)
+      }
+
+      Counts { slots: constants.size + 6, copies: 4 * constants.size - 2 }
+    }
+    // The function's longest path avoids the chain.
+    :uses_beside_a_row => {
+      constants = make_constants(edit script, size * 15 / 100)
+      join = choose(edit script, entry, constants, :chain)
+      for _ in 0..5 * constants.size { last = block_after(edit script, [last]) }
+      after = block_after(edit script, [join])
+      use_all(edit script, after, constants)
+      Counts { slots: 2 * constants.size + 2, copies: constants.size }
+    }
+    :fallbacks_then_uses => {
+      constants = make_constants(edit script, size * 16 / 100)
+      end = script.add_block()
+      for _ in 0..2 {
+        join = choose(edit script, entry, constants, :chain_with_fallbacks)
+        use_all(edit script, join, constants)
+        script.jump(join, end)
+      }
+
+      Counts { slots: 3 * constants.size + 4, copies: 2 * constants.size }
+    }
+    // Only the first chain leads back to the header.
+    :two_chains_in_a_loop => {
+      constants = make_constants(edit script, size / 4)
+      header = block_after(edit script, [entry])
+      for is_first in [true, false] {
+        join = choose(edit script, header, constants, :chain)
+        after = block_after(edit script, [join])
+        use_all(edit script, after, constants)
+        if is_first { script.jump(after, header) }
+      }
+
+      Counts { slots: 3 * constants.size + 4, copies: 2 * constants.size }
     }
   }
 }
