@@ -21,7 +21,7 @@ pub Op is Instruction {
 }
 
 // Some of these have a constant's number.
-pub type Action = make(Int) | assign(Int) | assign_call | print
+pub type Action = make(Int) | assign(Int) | assign_call | print | use(Int)
 
 pub data Node { actions: List<Action> = [], successors: List<Int> = [] }
 
@@ -66,6 +66,7 @@ pub fn Sketch.build(
         :assign(number) => builder.write(block, 0, constants[number])
         :assign_call => builder.write(block, 0, builder.append(block, Op {}))
         :print => _ = builder.append(block, Op { operand: builder.read(block, 0) })
+        :use(number) => _ = builder.append(block, Op { operand: constants[number] })
       }
     }
 
