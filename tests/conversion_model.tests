@@ -138,6 +138,10 @@ fn Conversion.is_needed_after(self, value: Value, other: Value, links: [Link]) -
   false
 }
 
+fn Conversion.overlap(self, one: [Value], other: [Value], links: [Link]) -> Bool {
+  one.any(x => other.any(y => @is_needed_after(x, y, links) or @is_needed_after(y, x, links)))
+}
+
 fn Conversion.values_in(self, slot: Slot) -> List<Value> {
   @after.slots.filter((_, each) => each == slot).keys()
 }
@@ -146,9 +150,7 @@ fn Conversion.expect_sharing(self) {
   links = @links()
   for link in links {
     (one, other) = (@after.slots[link.merge], @after.slots[link.input])
-    expect one == other or @values_in(one).any(x => @values_in(other).any(y => {
-      @is_needed_after(x, y, links) or @is_needed_after(y, x, links)
-    }))
+    expect one == other or @overlap(@values_in(one), @values_in(other), links)
   }
 
   for value, slot in @after.slots {
@@ -162,6 +164,27 @@ fn Conversion.expect_sharing(self) {
       expect other == value or not @is_needed_after(value, other, links)
     }
   }
+}
+
+// Often only one of two inputs can share with a merge. Links are tried in turn, by their merges'
+// blocks and positions and then by their sources, so the earlier one does.
+fn Conversion.expect_earlier_links_to_win(self) {
+  links = @links()
+  in_turn = links.sorted_by(link => {
+    position = @before.blocks[link.target.index].merges.find_where(it => it.value == link.merge)
+    (link.target.index, position else panic("a link's merge is in its target"), link.source.index)
+  })
+
+  var groups = Map.of(@after.slots.keys(), value => (value, Set.of([value])))
+  for link in in_turn {
+    (one, other) = (copy groups[link.merge], copy groups[link.input])
+    if one == other or @overlap(one.keys(), other.keys(), links) { continue }
+
+    joined = one.union(other)
+    for value in joined { groups[value] = joined }
+  }
+
+  for value, slot in @after.slots { expect Set.of(@values_in(slot)) == groups[value] }
 }
 
 // The slot that each merge's slot is filled from on a jump, where that's another.
@@ -244,6 +267,7 @@ fn expect_rules<V: Owned + Equal + Copy>(function: Function<V, Op>, edit rng: Rn
   conversion = Conversion { before: function, after: function.into_slots() }
   conversion.expect_just_the_needed_slots()
   conversion.expect_sharing()
+  conversion.expect_earlier_links_to_win()
   conversion.expect_layout()
   conversion.expect_no_effect_of_dead_code()
   for _ in 0..4 { conversion.expect_same_run(edit rng) }
