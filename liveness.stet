@@ -9,6 +9,8 @@ import ./ssa { Block, Definition, Function, Instruction, Value, entry }
 pub type Liveness {
   // Each block's predecessors, without those that can't be reached.
   pub readonly predecessors: List<List<Block>>,
+  // The number of blocks and jumps, which is what a pass over the function costs.
+  pub readonly flow_size: Size,
   pub readonly nesting: Nesting,
   // A value's number is its position.
   pub readonly lives: Map<Value, Life>,
@@ -67,6 +69,7 @@ pub fn Liveness.of<V: Owned, I: Instruction>(
   dominance = nesting.dominance
   var liveness = Liveness {
     predecessors: predecessors.map(sources => sources.filter(each => dominance.is_reachable(each))),
+    flow_size: predecessors.sum(sources => 1 + sources.size),
     nesting,
     lives: Map(),
   }
@@ -153,8 +156,14 @@ pub fn Liveness.begin_trace(self, number: Size) -> Trace {
 
 // Carries a trace on until it has every block from the position `floor` up, which has to be 0 or
 // one of the nesting's floors for its home. It stops early, and returns false, if what it adds
-// overlaps `rival`.
-pub fn Liveness.extend_trace(self, edit trace: Trace, floor: Size, rival: Range) -> Bool {
+// overlaps `rival`. It adds the blocks and jumps that it looks at to `work`.
+pub fn Liveness.extend_trace(
+  self,
+  edit trace: Trace,
+  floor: Size,
+  rival: Range,
+  edit work: Size,
+) -> Bool {
   while trace.pending.peek() is some(next) and next.position >= floor {
     Point { block, step } = next.use
     trace.pending.pop(is_later)
@@ -165,6 +174,7 @@ pub fn Liveness.extend_trace(self, edit trace: Trace, floor: Size, rival: Range)
 
     span.until = step
     if before == 0 {
+      work += 1 + @predecessors[block.index].size
       for source in @predecessors[block.index] {
         @add_pending(edit trace, Point { block: source, step: end_step })
       }

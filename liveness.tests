@@ -2,8 +2,8 @@ import random { Rng }
 import ./tests/drawn_functions { random_valid_function }
 
 fn Liveness.range(self, number: Size) -> Range {
-  var trace = @begin_trace(number)
-  expect @extend_trace(edit trace, 0, Range())
+  var trace = @begin_trace(number), work: Size = 0
+  expect @extend_trace(edit trace, 0, Range(), edit work)
   trace.range
 }
 
@@ -22,8 +22,9 @@ test "a trace that stops at a block's floor has all of that block" (seed: u64) {
       whole = liveness.range(number)
       for _, other in liveness.lives {
         block = other.definition.block
-        var trace = liveness.begin_trace(number)
-        expect liveness.extend_trace(edit trace, liveness.nesting.floor(block, trace.home), Range())
+        var trace = liveness.begin_trace(number), work: Size = 0
+        floor = liveness.nesting.floor(block, trace.home)
+        expect liveness.extend_trace(edit trace, floor, Range(), edit work)
         expect trace.range.get(block) == whole.get(block)
         if liveness.plainly_spans(number, block) { expect whole[block] == Span { until: end_step } }
       }

@@ -38,35 +38,39 @@ pub fn Sharing.add<V: Owned>(edit self, merge: Merge<V>, home: Block, liveness: 
   number = liveness.lives.position(merge.value) else return
   @begin(@leader(number), liveness)
 
-  var shadow: Shadow? = none, traced = 0
+  var shadow: Shadow? = none, wasted: Size = 0
   for source in liveness.predecessors[home.index] {
     input = liveness.lives.position(merge.inputs[source]) else panic("its inputs have numbers")
     (group, rival) = (@leader(number), @leader(input))
     pair = (min(group, rival), max(group, rival))
     if group == rival or liveness.plainly_spans(input, home) or @clashes.has(pair) { continue }
 
-    // Inputs that cover more blocks than there are must be overlapping. Tracing each of a great
-    // many would take quadratic time, so the group's shadow is used to turn them away instead.
-    if traced > liveness.predecessors.size {
+    // Finding a long overlap for each of a great many inputs would take quadratic time. So once as
+    // much work has come to nothing as a shadow takes, the group's shadow turns them away instead.
+    if wasted > liveness.flow_size {
       shadow = Shadow.of(@groups[group].trace.range, liveness.predecessors)
-      traced = 0
+      wasted = 0
     }
 
-    if @size_of(rival) == 0
-        and shadow is some(known)
-        and liveness.is_in_shadow(rival, @groups[group].trace.range, known) {
+    if shadow is some(known) and liveness.is_in_shadow(input, @groups[group].trace.range, known) {
       @clashes.add(pair)
       continue
     }
 
-    before = @size_of(group) + @size_of(rival)
     @begin(rival, liveness)
     is_first = @start_of(group, liveness) < @start_of(rival, liveness)
     (early, late) = if is_first { (group, rival) } else { (rival, group) }
-    is_apart =
-      @groups.edit_two(early, late, (one, other) => are_apart(edit one, edit other, liveness))
-    traced += @size_of(group) + @size_of(rival) - before
-    if is_apart { @join(early, late) } else { @clashes.add(pair) }
+    var work: Size = 0
+    is_apart = @groups.edit_two(early, late, (one, other) => {
+      are_apart(edit one, edit other, liveness, edit work)
+    })
+
+    if is_apart {
+      @join(early, late)
+    } else {
+      @clashes.add(pair)
+      wasted += work
+    }
   }
 }
 
@@ -93,21 +97,25 @@ fn Sharing.begin(edit self, leader: Size, liveness: Liveness) {
   if @size_of(leader) == 0 { @groups[leader].trace = liveness.begin_trace(leader) }
 }
 
-// If they don't overlap, this leaves them traced far enough to be joined.
-fn are_apart(edit early: Group, edit late: Group, liveness: Liveness) -> Bool {
+// If they don't overlap, this leaves them traced far enough to be joined. It adds the blocks and
+// jumps that it looks at to `work`.
+fn are_apart(edit early: Group, edit late: Group, liveness: Liveness, edit work: Size) -> Bool {
   floor = liveness.nesting.floor(late.trace.home, early.trace.home)
   not liveness.plainly_spans(early.first, late.trace.home)
-    and not overlap(early.trace.range, late.trace.range)
-    and liveness.extend_trace(edit early.trace, floor, late.trace.range)
-    and liveness.extend_trace(edit late.trace, 0, early.trace.range)
+    and not overlap(early.trace.range, late.trace.range, edit work)
+    and liveness.extend_trace(edit early.trace, floor, late.trace.range, edit work)
+    and liveness.extend_trace(edit late.trace, 0, early.trace.range, edit work)
 }
 
-fn overlap(one: Range, other: Range) -> Bool {
-  if one.size < other.size {
-    one.any((block, span) => is_taken(other, block, span))
-  } else {
-    other.any((block, span) => is_taken(one, block, span))
+fn overlap(one: Range, other: Range, edit work: Size) -> Bool {
+  small = if one.size < other.size { one } else { other }
+  large = if one.size < other.size { other } else { one }
+  for block, span in small {
+    work += 1
+    if is_taken(large, block, span) { return true }
   }
+
+  false
 }
 
 // Only the smaller range is gone through, and only its group changes its leader.
