@@ -43,6 +43,7 @@ type Shape =
   | uses_beside_a_row
   | fallbacks_then_uses
   | two_chains_in_a_loop
+  | uses_after_a_tangle
 
 data Counts { slots: Int, copies: Int = 0, new_blocks: Int = 0 }
 
@@ -301,6 +302,30 @@ fn describe(edit script: Script, shape: Shape, size: Size) -> Counts {
       }
 
       Counts { slots: 3 * constants.size + 4, copies: 2 * constants.size }
+    }
+    // Each constant is merged in an `if` of its own, and is then live across blocks that all jump
+    // to each other. The function's longest path avoids all of that.
+    :uses_after_a_tangle => {
+      constants = make_constants(edit script, size.isqrt() * 3)
+      last = block_after(edit script, [entry])
+      set(edit script, last, 0)
+      for constant in constants {
+        arm = block_after(edit script, [last])
+        script.write(arm, 0, constant)
+        last = block_after(edit script, [last, arm])
+      }
+
+      use(edit script, last, 0)
+      tangle = List.filled_by(size.isqrt() * 2, _ => block_after(edit script, [last]))
+      for source in tangle {
+        for target in tangle { script.jump(source, target) }
+      }
+
+      after = block_after(edit script, tangle)
+      use_all(edit script, after, constants)
+      last = entry
+      for _ in 0..5 * constants.size { last = block_after(edit script, [last]) }
+      Counts { slots: 2 * constants.size + 2, copies: constants.size }
     }
   }
 }
