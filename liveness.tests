@@ -47,3 +47,21 @@ test "a shadow finds just the overlaps that tracing an input does" (seed: u64) {
     }
   }
 }
+
+test "wherever a trace is stopped, it has queued each block once at most" (seed: u64) {
+  var rng = random.new(seed)
+  for _ in 0..20 {
+    liveness = random_liveness(edit rng)
+    for number, life in liveness.lives.values() {
+      for block, _ in liveness.range(number) {
+        var trace = liveness.begin_trace(number), work: Size = 0
+        rival = Map.of_pairs([(block, Span { until: end_step })])
+        _ = liveness.extend_trace(edit trace, 0, rival, edit work)
+
+        // Its uses were there from the start.
+        queued = trace.pending.unordered().map(it => it.use).filter(it => not life.uses.has(it))
+        expect queued.size == Set.of(queued).size
+      }
+    }
+  }
+}
