@@ -1,6 +1,7 @@
 // Finds the merges that the conversion to slots has to keep, and where those and their inputs are
 // needed. No other value can share a slot, so no other is looked at. Here they're numbered from 0.
 
+import ./block_tables { BlockSet }
 import ./dominance { Dominance }
 import ./nesting { Nesting }
 import ./shadow { Shadow }
@@ -39,6 +40,14 @@ pub data Trace { home: Block, range: Range = Range(), pending: Heap<Pending> = H
 
 // A point that the value has to get to, and the position of its block in the nesting's order.
 pub data Pending { position: Size, use: Point }
+
+// One of these serves all of a function's traces.
+pub data Tracer {
+  // The blocks whose ends have been queued, since a trace was last carried on.
+  queued: BlockSet,
+  // The number of blocks and jumps that have been looked at.
+  work: Size = 0,
+}
 
 fn is_later(one: Pending, other: Pending) -> Bool { one.position > other.position }
 
@@ -154,33 +163,37 @@ pub fn Liveness.begin_trace(self, number: Size) -> Trace {
   trace
 }
 
+pub fn Liveness.new_tracer(self) -> Tracer { Tracer { queued: BlockSet.new(@predecessors.size) } }
+
 // Carries a trace on until it has every block from the position `floor` up, which has to be 0 or
-// one of the nesting's floors for its home. It stops early, and returns false, if what it adds
-// overlaps `rival`. It adds the blocks and jumps that it looks at to `work`.
+// one of the nesting's floors for its home. It stops early, and returns false, if what it's about
+// to add overlaps `rival`.
 pub fn Liveness.extend_trace(
   self,
   edit trace: Trace,
   floor: Size,
   rival: Range,
-  edit work: Size,
+  edit tracer: Tracer,
 ) -> Bool {
+  tracer.queued.clear()
   while trace.pending.peek() is some(next) and next.position >= floor {
     Point { block, step } = next.use
+
+    // This comes first, since the overlap is often at a join with a great many jumps to queue.
+    if is_taken(rival, block, Span { until: step }) { return false }
     trace.pending.pop(is_later)
 
     edit span = trace.range.get_or_insert(block, Span {})
     before = span.until
-    if step <= before { continue }
+    span.until = max(before, step)
+    if before > 0 { continue }
 
-    span.until = step
-    if before == 0 {
-      work += 1 + @predecessors[block.index].size
-      for source in @predecessors[block.index] {
-        @add_pending(edit trace, Point { block: source, step: end_step })
-      }
+    tracer.work += 1 + @predecessors[block.index].size
+    for source in @predecessors[block.index] {
+      if tracer.queued.has(source) { continue }
+      tracer.queued.add(source)
+      @add_pending(edit trace, Point { block: source, step: end_step })
     }
-
-    if is_taken(rival, block, Span { until: step }) { return false }
   }
 
   true

@@ -2,8 +2,8 @@ import random { Rng }
 import ./tests/drawn_functions { random_valid_function }
 
 fn Liveness.range(self, number: Size) -> Range {
-  var trace = @begin_trace(number), work: Size = 0
-  expect @extend_trace(edit trace, 0, Range(), edit work)
+  var trace = @begin_trace(number), tracer = @new_tracer()
+  expect @extend_trace(edit trace, 0, Range(), edit tracer)
   trace.range
 }
 
@@ -22,9 +22,9 @@ test "a trace that stops at a block's floor has all of that block" (seed: u64) {
       whole = liveness.range(number)
       for _, other in liveness.lives {
         block = other.definition.block
-        var trace = liveness.begin_trace(number), work: Size = 0
+        var trace = liveness.begin_trace(number), tracer = liveness.new_tracer()
         floor = liveness.nesting.floor(block, trace.home)
-        expect liveness.extend_trace(edit trace, floor, Range(), edit work)
+        expect liveness.extend_trace(edit trace, floor, Range(), edit tracer)
         expect trace.range.get(block) == whole.get(block)
         if liveness.plainly_spans(number, block) { expect whole[block] == Span { until: end_step } }
       }
@@ -54,9 +54,9 @@ test "wherever a trace is stopped, it has queued each block once at most" (seed:
     liveness = random_liveness(edit rng)
     for number, life in liveness.lives.values() {
       for block, _ in liveness.range(number) {
-        var trace = liveness.begin_trace(number), work: Size = 0
+        var trace = liveness.begin_trace(number), tracer = liveness.new_tracer()
         rival = Map.of_pairs([(block, Span { until: end_step })])
-        _ = liveness.extend_trace(edit trace, 0, rival, edit work)
+        _ = liveness.extend_trace(edit trace, 0, rival, edit tracer)
 
         // Its uses were there from the start.
         queued = trace.pending.unordered().map(it => it.use).filter(it => not life.uses.has(it))

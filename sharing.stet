@@ -7,7 +7,7 @@
 // the nesting's order, is only traced back as far as the others. A constant from the entry then
 // costs nothing for the blocks on the way to its merge.
 
-import ./liveness { Liveness, Range, Span, Trace, is_taken }
+import ./liveness { Liveness, Range, Span, Trace, Tracer, is_taken }
 import ./shadow { Shadow }
 import ./ssa { Block, Merge, Value, entry }
 
@@ -19,6 +19,7 @@ pub type Sharing {
   groups: List<Group>,
   // Pairs of leaders that overlap, so that two large groups are only compared once.
   clashes: Set<(Size, Size)>,
+  tracer: Tracer,
 }
 
 // The trace is the first value's, but its range also has the whole of each other's. That range is
@@ -30,6 +31,7 @@ pub fn Sharing.new(liveness: Liveness) -> Sharing {
     parents: List.filled_by(liveness.lives.size, number => Size(number)),
     groups: List.filled_by(liveness.lives.size, first => Group { first }),
     clashes: Set(),
+    tracer: liveness.new_tracer(),
   }
 }
 
@@ -60,16 +62,16 @@ pub fn Sharing.add<V: Owned>(edit self, merge: Merge<V>, home: Block, liveness: 
     @begin(rival, liveness)
     is_first = @start_of(group, liveness) < @start_of(rival, liveness)
     (early, late) = if is_first { (group, rival) } else { (rival, group) }
-    var work: Size = 0
+    work_before = @tracer.work
     is_apart = @groups.edit_two(early, late, (one, other) => {
-      are_apart(edit one, edit other, liveness, edit work)
+      are_apart(edit one, edit other, liveness, edit @tracer)
     })
 
     if is_apart {
       @join(early, late)
     } else {
       @clashes.add(pair)
-      wasted += work
+      wasted += @tracer.work - work_before
     }
   }
 }
@@ -97,21 +99,20 @@ fn Sharing.begin(edit self, leader: Size, liveness: Liveness) {
   if @size_of(leader) == 0 { @groups[leader].trace = liveness.begin_trace(leader) }
 }
 
-// If they don't overlap, this leaves them traced far enough to be joined. It adds the blocks and
-// jumps that it looks at to `work`.
-fn are_apart(edit early: Group, edit late: Group, liveness: Liveness, edit work: Size) -> Bool {
+// If they don't overlap, this leaves them traced far enough to be joined.
+fn are_apart(edit early: Group, edit late: Group, liveness: Liveness, edit tracer: Tracer) -> Bool {
   floor = liveness.nesting.floor(late.trace.home, early.trace.home)
   not liveness.plainly_spans(early.first, late.trace.home)
-    and not overlap(early.trace.range, late.trace.range, edit work)
-    and liveness.extend_trace(edit early.trace, floor, late.trace.range, edit work)
-    and liveness.extend_trace(edit late.trace, 0, early.trace.range, edit work)
+    and not overlap(early.trace.range, late.trace.range, edit tracer)
+    and liveness.extend_trace(edit early.trace, floor, late.trace.range, edit tracer)
+    and liveness.extend_trace(edit late.trace, 0, early.trace.range, edit tracer)
 }
 
-fn overlap(one: Range, other: Range, edit work: Size) -> Bool {
+fn overlap(one: Range, other: Range, edit tracer: Tracer) -> Bool {
   small = if one.size < other.size { one } else { other }
   large = if one.size < other.size { other } else { one }
   for block, span in small {
-    work += 1
+    tracer.work += 1
     if is_taken(large, block, span) { return true }
   }
 
