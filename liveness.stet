@@ -17,8 +17,9 @@ pub type Liveness {
   pub readonly lives: Map<Value, Life>,
 }
 
-// Of the blocks that use the value, `last_user` is the last in the nesting's order.
-pub data Life { definition: Point, last_user: Block, uses: List<Point> = [] }
+// It has just the last use in each block, since a value may be asked about for each of its merges.
+// They're in the reverse of the nesting's order.
+pub data Life { definition: Point, uses: List<Point> = [] }
 
 // Initial values and merges are defined at step 0, and a block's statements follow from step 1.
 pub data Point { block: Block, step: u32 }
@@ -108,6 +109,11 @@ pub fn Liveness.of<V: Owned, I: Instruction>(
     }
   })
 
+  for _, edit life in liveness.lives {
+    life.uses.sort_by(use => (-nesting.position(use.block), end_step - use.step))
+    life.uses.dedup_by(use => use.block)
+  }
+
   liveness
 }
 
@@ -135,9 +141,7 @@ fn Liveness.add_use(edit self, value: Value, use: Point, definitions: [Definitio
     :statement(block, at) => Point { block, step: u32(at + 1) }
   }
 
-  edit life = @lives.get_or_insert(value, Life { definition, last_user: use.block })
-  life.uses.push(use)
-  if @nesting.position(use.block) > @nesting.position(life.last_user) { life.last_user = use.block }
+  @lives.get_or_insert(value, Life { definition }).uses.push(use)
 }
 
 // Whether an instruction that can run uses this merge, directly or through other merges.
@@ -147,7 +151,7 @@ pub fn Liveness.is_kept(self, merge: Value) -> Bool { @lives.has(merge) }
 // some.
 pub fn Liveness.plainly_spans(self, number: Size, block: Block) -> Bool {
   life = @lives.value_at(number)
-  @nesting.plainly_leads(block, life.last_user, life.definition.block)
+  @nesting.plainly_leads(block, life.uses[0].block, life.definition.block)
 }
 
 pub fn Liveness.begin_trace(self, number: Size) -> Trace {

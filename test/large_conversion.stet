@@ -44,6 +44,7 @@ type Shape =
   | fallbacks_then_uses
   | two_chains_in_a_loop
   | uses_after_a_tangle
+  | common_last_input
 
 data Counts { slots: Int, copies: Int = 0, new_blocks: Int = 0 }
 
@@ -326,6 +327,37 @@ fn describe(edit script: Script, shape: Shape, size: Size) -> Counts {
       last = entry
       for _ in 0..5 * constants.size { last = block_after(edit script, [last]) }
       Counts { slots: 2 * constants.size + 2, copies: constants.size }
+    }
+    // A few blocks have a great many merges, each of which has to make a shadow. One value is the
+    // last input of them all.
+    :common_last_input => {
+      count = size * 6 / 10
+      zero = script.append(entry, Op {})
+      for _ in 0..12 { last = block_after(edit script, [last]) }
+      switch = block_after(edit script, [entry])
+      arms = List.filled_by(4, _ => script.add_block())
+      fallbacks = arms.map(_ => script.add_block())
+      default = block_after(edit script, [switch])
+      join = script.add_block()
+      for variable in 0..count {
+        constants = make_constants(edit script, arms.size)
+        use_all(edit script, last, constants)
+        for at, constant in constants {
+          set(edit script, arms[at], variable)
+          script.write(fallbacks[at], variable, constant)
+        }
+
+        script.write(default, variable, zero)
+        use(edit script, join, variable)
+      }
+
+      for at, arm in arms {
+        script.jump(switch, arm)
+        script.jump(arm, fallbacks[at])
+      }
+
+      for source in arms + fallbacks + [default] { script.jump(source, join) }
+      Counts { slots: 10 * count, copies: 5 * count - 1 }
     }
   }
 }
