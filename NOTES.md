@@ -1,9 +1,7 @@
 # Notes
 
 ## Open questions about the spec
-1. Should converting fail, and not panic, if `rewrite_operands` asks about a value that `operands`
-   leaves out, and that has no slot? It still panics, even if the listed operands would come out wrong
-   too. There's no slot to give, and a made-up one could pass the check and be read with no warning.
+None.
 
 ## Rules that must always hold
 1. Along any path from the entry, a read gives the value that an ordinary variable would hold.
@@ -57,6 +55,8 @@
 - Otherwise it fails with `WrongOperands` if an instruction that can run doesn't list, once it's
   rewritten, just the slots of the operands that it listed before. Order and repeats don't matter.
   That names the first such instruction, by block and then position.
+- If `rewrite_operands` asks about a value that `operands` leaves out, and that has no slot, converting
+  may panic, even if the listed operands would come out wrong too.
 - Slots are numbered from 0 with no gaps. Blocks keep their numbers, and their instructions in order.
 - A block that can't be reached is left empty, with no jumps, and its values get no slots.
 - A merge is kept only if an instruction that can run uses it, directly or through other merges. An
