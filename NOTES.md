@@ -105,7 +105,8 @@ None.
 - A function of 100,000 blocks and 50 variables, or a merge of 100,000 inputs, converts in seconds.
 - So does a chain of `else if` of that size that chooses among constants from the entry, with one join
   or one for each `if`, in memory that grows about in step with its length.
-- Converting can need memory for each block in which a merge or one of its inputs is live: 900 MB for
-  the results of 4,000 `if`s that are all used at the end. It's the same for 4,000 constants that are
-  merged and then used again, in a branch off the function's longest path.
+- So does a switch or a chain with one join whose arms have `x = K[i]`, wherever the constants are used
+  again, and whatever branches or loops are around it.
+- Converting can need time and memory for each block in which a merge or one of its inputs is live.
+  README.md lists the four shapes where that's known to be quadratic, under "What converting costs".
 - Tens of thousands of jumps are dropped from a function of 100,000 blocks in seconds at most.
