@@ -1,7 +1,7 @@
 import sim
-import ssa { BasicBlock, Builder, Instruction, OutOfScope, Value, entry }
+import ssa { BasicBlock, Builder, Instruction, OutOfScope, TooLate, Value, entry }
 import tasks
-import ./helpers { Op, assign, b, connect, merge_count, with_blocks }
+import ./helpers { Op, assign, b, built_example, connect, merge_count, statement, v, with_blocks }
 
 test "a read gives the latest write before it" {
   var builder = with_blocks(1)
@@ -62,6 +62,13 @@ test "a read still resolves after the function is replaced, but an unknown value
   unknown = Value { index: x.index + 1 }
   sim.allow_panics(1)
   expect tasks.isolated(() => built.resolve(unknown)) fails tasks.StopReport { .. }
+}
+
+test "a statement that's given a read's number is accepted, but resolves as the read" {
+  var built = built_example()
+  built.function.blocks[2].statements.push(statement(2, []))
+  built.function.verify()
+  expect built.resolve(v(2)) == v(4)
 }
 
 test "two ways into one loop leave no group of merges" {
@@ -159,6 +166,31 @@ test "a read can't be its own definition" {
   builder.write(entry, "x", value)
   builder.jump(entry, b(1))
   expect builder.finish() fails OutOfScope { value, block: entry }
+}
+
+fn failure_text(call: fn() fails TooLate) -> Text? {
+  call() catch failure { return "{failure}" }
+  none
+}
+
+test "each refusal says what's wrong, and a use that's out of scope is named before a read" {
+  var builder = with_blocks(3)
+  connect(edit builder, [(0, 1), (0, 2)])
+  value = builder.append(b(1), Op {})
+  builder.jump(b(1), b(2))
+  builder.seal(b(1))
+  expect failure_text(() => builder.jump(b(2), b(1)))
+    == "b1 is sealed, so nothing more can jump to it"
+  expect failure_text(() => builder.write(b(1), "x", value))
+    == "b1 already has a jump, so nothing more can be written in it"
+
+  for operand in [builder.read(b(2), "y"), value] {
+    _ = builder.append(b(2), Op { arguments: [operand] })
+  }
+
+  expect builder.finish() fails OutOfScope { value, block: b(2) }
+  expect "{OutOfScope { value, block: b(2) }}"
+    == "v0 is used in b2, but not every path there makes it"
 }
 
 data Forgetful { operand: Value? }

@@ -56,6 +56,26 @@ test "a swap takes three copies, by way of the spare slot" {
   expect run(converted, [0, 0, 1]) == [1, 2]
 }
 
+test "two swaps on one jump share the spare slot" {
+  variables = ["a", "b", "c", "d"]
+  var script = script_of(4)
+  for at, variable in variables { set(edit script, 0, variable, :constant(at)) }
+  end(edit script, 0, [1])
+  end(edit script, 1, [2, 3])
+  for (to, from) in [("t", "a"), ("a", "b"), ("b", "t"), ("t", "c"), ("c", "d"), ("d", "t")] {
+    script.write(b(2), to, script.read(b(2), from))
+  }
+
+  end(edit script, 2, [1])
+  for variable in variables { print(edit script, 3, variable) }
+
+  converted = script.finish().function.into_slots()
+  expect converted.slot_count == 9
+  expect copies(converted) == [0, 0, 6, 0]
+  expect converted.blocks[2].steps.count(step => step is :copy(each) and each.to == v(8)) == 2
+  expect converted.blocks[2].steps.count(step => step is :copy(each) and each.from == v(8)) == 2
+}
+
 test "merges that only use each other get no slots or copies" {
   function = swapping_loop().finish().function
   converted = function.into_slots()

@@ -140,6 +140,38 @@ test "an initial value stays when nothing is left to use it" {
   expect function.blocks[2].statements[0].instruction == :print(v(0))
 }
 
+test "initial values keep their order when the first read is dropped" {
+  var script = script_of(3)
+  end(edit script, 0, [1, 2])
+  print(edit script, 1, "b")
+  end(edit script, 1, [2])
+  for variable in ["a", "b"] { print(edit script, 2, variable) }
+
+  var function = script.finish_allowing_uninitialised().function
+  function.drop_jumps([jump(0, 0)])
+  expect function.into_slots().initial_slots.map(initial => (initial.variable, initial.slot))
+    == [("b", v(0)), ("a", v(1))]
+}
+
+test "each call returns just its own replacements, and what was built doesn't follow them" {
+  var script = script_of(5)
+  set(edit script, 0, "x", :constant(1))
+  end(edit script, 0, [1, 2])
+  set(edit script, 1, "x", :constant(2))
+  end(edit script, 1, [2])
+  end(edit script, 2, [3, 4])
+  set(edit script, 3, "x", :constant(3))
+  end(edit script, 3, [4])
+  print(edit script, 4, "x")
+
+  var built = script.finish()
+  expect [2, 4].map(join => built.function.blocks[join].merges[0].value) == [v(5), v(6)]
+  expect built.function.drop_jumps([jump(2, 0)]) == Map.of_pairs([(v(6), v(5))])
+  expect built.function.drop_jumps([jump(0, 0)]) == Map.of_pairs([(v(5), v(0))])
+  expect built.function.blocks[4].statements[0].instruction == :print(v(0))
+  expect built.resolve(v(3)) == v(6) and built.unreachable_blocks.is_empty()
+}
+
 test "an empty list still clears the dead code and needless merges that were added by hand" {
   var function = counting_loop()
   function.value_count = 7

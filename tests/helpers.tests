@@ -1,6 +1,7 @@
 // Instruction types for the tests, and short ways to write a function by hand.
 import ssa {
-  BasicBlock, Block, Builder, Function, InitialValue, Instruction, Merge, Statement, Value,
+  BasicBlock, Block, Builder, Built, Function, InitialValue, Instruction, Merge, Statement, Value,
+  entry,
 }
 
 pub data Op { arguments: List<Value> = [] }
@@ -76,6 +77,16 @@ pub fn with_blocks(count: Int) -> Builder<Text, Op> {
 
 pub fn connect(edit builder: Builder<Text, Op>, jumps: [(Int, Int)]) {
   for (source, target) in jumps { builder.jump(b(source), b(target)) }
+}
+
+// v0 is written to x in the entry, and v1 in the arm b1. Their join b2 reads x as v2, uses it in
+// v3, and has the merge v4.
+pub fn built_example() -> Built<Text, Op> {
+  var builder = with_blocks(3)
+  for block in [entry, b(1)] { _ = assign(edit builder, block, "x") }
+  connect(edit builder, [(0, 1), (0, 2), (1, 2)])
+  _ = builder.append(b(2), Op { arguments: [builder.read(b(2), "x")] })
+  builder.finish()
 }
 
 pub fn merge_count<V: Owned, I: Instruction>(function: Function<V, I>) -> Int {

@@ -1,8 +1,10 @@
 // Converting instructions whose `rewrite_operands` may not do as it should.
 import random { Rng }
+import sim
 import ssa { BasicBlock, Builder, Function, Instruction, Statement, Value, WrongOperands, entry }
+import tasks
 import ./drawn_functions { random_valid_function }
-import ./helpers { v }
+import ./helpers { b, v }
 
 // The first three are harmless.
 type Habit =
@@ -16,12 +18,14 @@ type Habit =
   | adds_one
   | rewrites_twice
 
-data Op { arguments: List<Value> = [], habit: Habit = :faithful }
+// `unlisted` is an operand that `operands` leaves out.
+data Op { arguments: List<Value> = [], habit: Habit = :faithful, unlisted: Value? = none }
 
 Op is Instruction {
   fn operands(self) -> List<Value> { @arguments }
 
   fn rewrite_operands(edit self, replacement: pure fn(Value) -> Value) {
+    @unlisted = @unlisted.map(value => replacement(value))
     last = @arguments.last() else return
     right = @arguments.map(argument => replacement(argument))
     @arguments = match @habit {
@@ -38,8 +42,8 @@ Op is Instruction {
   }
 }
 
-// x = 1; if … { x = 2 }; print x; v4 = 7; v5 = 8; v6 = 9; v7 = use v4
-fn use_of_seven(habit: Habit, repeats: Size = 1) -> Function<Text, Op> {
+// x = 1; if … { x = 2 }; print x. The join is b2.
+fn arm_and_join() -> Builder<Text, Op> {
   var builder = Builder<Text, Op>.new()
   (arm, join) = (builder.add_block(), builder.add_block())
   for block in [entry, arm] { builder.write(block, "x", builder.append(block, Op {})) }
@@ -48,8 +52,14 @@ fn use_of_seven(habit: Habit, repeats: Size = 1) -> Function<Text, Op> {
   }
 
   _ = builder.append(join, Op { arguments: [builder.read(join, "x")] })
-  constants = List.filled_by(3, _ => builder.append(join, Op {}))
-  _ = builder.append(join, Op { arguments: List.filled(repeats, constants[0]), habit })
+  builder
+}
+
+// That's followed by v4 = 7; v5 = 8; v6 = 9; v7 = use v4
+fn use_of_seven(habit: Habit, repeats: Size = 1) -> Function<Text, Op> {
+  var builder = arm_and_join()
+  constants = List.filled_by(3, _ => builder.append(b(2), Op {}))
+  _ = builder.append(b(2), Op { arguments: List.filled(repeats, constants[0]), habit })
   builder.finish().function
 }
 
@@ -64,6 +74,16 @@ test "an instruction that rewrites its operand gets it, however often it's liste
   converted = use_of_seven(each(Habit.faithful, Habit.drops_repeats), each(1, 2)).into_slots()
   expect converted.blocks[2].steps[4] is :run(_, op)
     and Set.of(op.arguments) == Set.of([converted.slots[v(4)]])
+}
+
+test "converting panics if it's asked about an unlisted operand that has no slot" {
+  var function = arm_and_join().finish().function
+  expect function.blocks[2].merges[0].value == v(4)
+  function.blocks[2].statements[0].instruction = Op { unlisted: v(4) }
+  function.verify()
+
+  sim.allow_panics(1)
+  expect tasks.isolated(() => function.into_slots()) fails tasks.StopReport { reason: :panic, .. }
 }
 
 fn with_habits<I: Instruction>(function: Function<Text, I>, edit rng: Rng) -> Function<Text, Op> {

@@ -1,5 +1,5 @@
 import ssa { BasicBlock, Function, Use }
-import ./helpers { Op, b, counting_loop, merge, statement, v }
+import ./helpers { Op, b, built_example, counting_loop, merge, statement, v }
 
 fn use(user: Int, operand: Int) -> Use { Use { user: v(user), operand: v(operand) } }
 
@@ -116,6 +116,31 @@ test "an unreachable block can't use a value that nothing defines" {
 test "a violation says what's wrong" {
   expect "{ssa.Violation.not_dominated(use(4, 3))}"
     == "v4 uses v3, which isn't defined first on every path"
+}
+
+fn violation_text(function: Function<Text, Op>) -> Text? {
+  function.verify() catch violation { return "{violation}" }
+  none
+}
+
+test "a wrong edit to a built function is explained" {
+  example = built_example().function
+
+  var missing = copy example
+  _ = missing.blocks[2].merges[0].inputs.swap_remove(b(1))
+  expect violation_text(missing) == "the merge v4 has no input for its predecessor b1"
+
+  var extra = copy example
+  extra.blocks[2].merges[0].inputs[b(2)] = v(0)
+  expect violation_text(extra) == "the merge v4 has an input for b2, which isn't a predecessor"
+
+  var undefined = copy example
+  undefined.blocks[2].statements[0] = statement(3, [2])
+  expect violation_text(undefined) == "v3 uses v2, which isn't defined"
+
+  var restarting = copy example
+  restarting.blocks[2].successors.push(b(0))
+  expect violation_text(restarting) == "b2 jumps to the entry block"
 }
 
 const block_count = 5
