@@ -93,7 +93,8 @@ fn Function.kept_values(self, liveness: Liveness, dominance: Dominance) -> List<
 fn Plan.give_slot(edit self, value: Value, first: Value, tables: Tables) {
   slot = copy @slots.get_or_insert(first, Slot { index: @slot_count })
   if slot.index == @slot_count {
-    stretch = Stretch { home: tables.scopes.home_of(first), end: tables.predecessors.size }
+    home = Point.defining(first, tables.scopes.definitions).block
+    stretch = Stretch { home, end: tables.predecessors.size }
     @owners[slot] = Owner { value: first, stretch }
     @slot_count += 1
   }
@@ -102,14 +103,8 @@ fn Plan.give_slot(edit self, value: Value, first: Value, tables: Tables) {
 
   @slots[value] = slot
   edit stretch = @owners[slot].stretch
-  stretch.end = min(stretch.end, @nesting.floor(tables.scopes.home_of(value), stretch.home))
-}
-
-fn Scopes.home_of(self, value: Value) -> Block {
-  match @definitions[value.index] else panic("only a defined value gets a slot") {
-    :initial(_) => entry
-    :merge(home, _) | :statement(home, _) => home
-  }
+  home = Point.defining(value, tables.scopes.definitions).block
+  stretch.end = min(stretch.end, @nesting.floor(home, stretch.home))
 }
 
 // Call this once the values have their slots, since the spare slot comes after those.

@@ -4,8 +4,9 @@
 import ./block_tables { BlockSet }
 import ./dominance { Dominance }
 import ./nesting { Nesting }
+import ./points { Point, end_step }
 import ./shadow { Shadow }
-import ./ssa { Block, Definition, Function, Instruction, Value, entry }
+import ./ssa { Block, Definition, Function, Instruction, Value }
 
 pub type Liveness {
   // Each block's predecessors, without those that can't be reached.
@@ -13,19 +14,28 @@ pub type Liveness {
   // The number of blocks and jumps, which is what a pass over the function costs.
   pub readonly flow_size: Size,
   pub readonly nesting: Nesting,
-  // A value's number is its position.
-  pub readonly lives: Map<Value, Life>,
+  // A value's number is its position in each of these.
+  values: Set<Value>,
+  pub readonly lives: List<Life>,
 }
 
-// It has just the last use in each block, since a value may be asked about for each of its merges.
-// They're in the reverse of the nesting's order.
-pub data Life { definition: Point, uses: List<Point> = [] }
+pub type Life {
+  pub readonly definition: Point,
+  // The last use in each block that has any, in the reverse of the nesting's order.
+  pub readonly last_uses: List<Point>,
+}
 
-// Initial values and merges are defined at step 0, and a block's statements follow from step 1.
-pub data Point { block: Block, step: u32 }
+// Takes one or more uses, in any order. A block's earlier ones are dropped, since they don't change
+// where the value is needed, and it may be asked about once for each of its merges.
+fn Life.of(definition: Point, take uses: List<Point>, nesting: Nesting) -> Life {
+  uses.sort_by(use => (nesting.position(use.block), use.step))
+  uses.reverse()
+  uses.dedup_by(use => use.block)
+  Life { definition, last_uses: uses }
+}
 
-// The step of a block's jumps. A merge uses its input there, and not in its own block.
-const end_step = u32.max_value()
+// The use that comes last in the nesting's order.
+fn Life.final_use(self) -> Point { @last_uses[0] }
 
 // The part of a block in which a slot is taken: from its start until the step `until`, and from the
 // step `from` to its end. Two parts are enough, since a statement only shares a slot if it's a
@@ -77,25 +87,50 @@ pub fn Liveness.of<V: Owned, I: Instruction>(
   nesting: Nesting,
 ) -> Liveness {
   dominance = nesting.dominance
-  var liveness = Liveness {
-    predecessors: predecessors.map(sources => sources.filter(each => dominance.is_reachable(each))),
-    flow_size: predecessors.sum(sources => 1 + sources.size),
-    nesting,
-    lives: Map(),
+  sources = predecessors.map(all => all.filter(each => dominance.is_reachable(each)))
+  Uses { values, points } = Uses.find(function, sources, definitions, dominance)
+
+  var lives = List<Life>()
+  lives.reserve(values.size)
+  for number, uses in take points {
+    lives.push(Life.of(Point.defining(values.key_at(number), definitions), uses, nesting))
   }
 
+  flow_size = predecessors.sum(all => 1 + all.size)
+  Liveness { predecessors: sources, flow_size, nesting, values, lives }
+}
+
+// The kept merges and their inputs, and by their positions, every point where each is used.
+type Uses { values: Set<Value> = Set(), points: List<List<Point>> = [] }
+
+fn Uses.add(edit self, value: Value, point: Point) {
+  if @values.position(value) is some(number) {
+    @points[number].push(point)
+  } else {
+    @values.add(value)
+    @points.push([point])
+  }
+}
+
+// The predecessors have to leave out the blocks that can't be reached.
+fn Uses.find<V: Owned, I: Instruction>(
+  function: Function<V, I>,
+  predecessors: [List<Block>],
+  definitions: [Definition?],
+  dominance: Dominance,
+) -> Uses {
+  var uses = Uses {}
   for_each_operand(function, dominance, (operand, point) => {
-    if definitions[operand.index] is some(:merge(_, _)) {
-      liveness.add_use(operand, point, definitions)
-    }
+    if definitions[operand.index] is some(:merge(_, _)) { uses.add(operand, point) }
   })
 
+  // A merge that's kept uses its inputs, which may be more merges to keep.
   var done = 0
-  while done < liveness.lives.size {
-    if definitions[liveness.lives.key_at(done).index] is some(:merge(home, at)) {
-      for block in copy liveness.predecessors[home.index] {
-        input = function.blocks[home.index].merges[at].inputs[block]
-        liveness.add_use(input, Point { block, step: end_step }, definitions)
+  while done < uses.values.size {
+    if definitions[uses.values.key_at(done).index] is some(:merge(home, at)) {
+      merge = function.blocks[home.index].merges[at]
+      for block in predecessors[home.index] {
+        uses.add(merge.inputs[block], Point { block, step: end_step })
       }
     }
 
@@ -104,17 +139,12 @@ pub fn Liveness.of<V: Owned, I: Instruction>(
 
   // Only now is it known which of the other values are inputs.
   for_each_operand(function, dominance, (operand, point) => {
-    if definitions[operand.index] is not some(:merge(_, _)) and liveness.lives.has(operand) {
-      liveness.add_use(operand, point, definitions)
+    if definitions[operand.index] is not some(:merge(_, _)) and uses.values.has(operand) {
+      uses.add(operand, point)
     }
   })
 
-  for _, edit life in liveness.lives {
-    life.uses.sort_by(use => (-nesting.position(use.block), end_step - use.step))
-    life.uses.dedup_by(use => use.block)
-  }
-
-  liveness
+  uses
 }
 
 // Visits the operands of the instructions that can run.
@@ -128,37 +158,31 @@ fn for_each_operand<V: Owned, I: Instruction>(
     if not dominance.is_reachable(here) { continue }
     for at, statement in block.statements {
       for operand in statement.instruction.operands() {
-        visit(operand, Point { block: here, step: u32(at + 1) })
+        visit(operand, Point.of_statement(here, at))
       }
     }
   }
 }
 
-fn Liveness.add_use(edit self, value: Value, use: Point, definitions: [Definition?]) {
-  definition = match definitions[value.index] else panic("a valid function defines what it uses") {
-    :initial(_) => Point { block: entry, step: 0 }
-    :merge(block, _) => Point { block, step: 0 }
-    :statement(block, at) => Point { block, step: u32(at + 1) }
-  }
+pub fn Liveness.number_of(self, value: Value) -> Size? { @values.position(value) }
 
-  @lives.get_or_insert(value, Life { definition }).uses.push(use)
-}
+pub fn Liveness.value_at(self, number: Size) -> Value { @values.key_at(number) }
 
 // Whether an instruction that can run uses this merge, directly or through other merges.
-pub fn Liveness.is_kept(self, merge: Value) -> Bool { @lives.has(merge) }
+pub fn Liveness.is_kept(self, merge: Value) -> Bool { @values.has(merge) }
 
 // If this is true, the value is needed all through the block. It takes no search, so it misses
 // some.
 pub fn Liveness.plainly_spans(self, number: Size, block: Block) -> Bool {
-  life = @lives.value_at(number)
-  @nesting.plainly_leads(block, life.uses[0].block, life.definition.block)
+  life = @lives[number]
+  @nesting.plainly_leads(block, life.final_use().block, life.definition.block)
 }
 
 pub fn Liveness.begin_trace(self, number: Size) -> Trace {
-  life = @lives.value_at(number)
+  life = @lives[number]
   Point { block: home, step } = life.definition
   var trace = Trace { home }, until: u32 = 0
-  for use in life.uses {
+  for use in life.last_uses {
     @add_pending(edit trace, use)
     until = max(until, if use.block == home { use.step } else { end_step })
   }
@@ -212,9 +236,10 @@ fn Liveness.add_pending(self, edit trace: Trace, use: Point) {
 // left out of the blocks before the floor that's given for it.
 pub fn Liveness.live_on_entry(self, floor_for: fn(Value) -> Size) -> List<List<Value>> {
   var live = List.filled(@predecessors.size, List<Value>()), pending = List<Block>()
-  for value, life in @lives {
+  for number, life in @lives {
+    value = @value_at(number)
     floor = floor_for(value)
-    for use in life.uses { pending.push(use.block) }
+    for use in life.last_uses { pending.push(use.block) }
     while pending.pop() is some(block) {
       if block == life.definition.block or @nesting.position(block) < floor { continue }
       if live[block.index].last() == value { continue }
@@ -230,10 +255,10 @@ pub fn Liveness.live_on_entry(self, floor_for: fn(Value) -> Size) -> List<List<V
 // Whether a merge's input overlaps a range, without finding the input's own. If the shadow was made
 // before the range last grew, this may miss an overlap, but never makes one up.
 pub fn Liveness.is_in_shadow(self, input: Size, range: Range, shadow: Shadow) -> Bool {
-  life = @lives.value_at(input)
+  life = @lives[input]
   Point { block: home, step } = life.definition
   at_home = if step > 0 { Span { from: step } } else { Span { until: end_step } }
-  is_taken(range, home, at_home) or life.uses.any(use => {
+  is_taken(range, home, at_home) or life.last_uses.any(use => {
     use.block != home
       and (is_taken(range, use.block, Span { until: use.step }) or shadow.reaches(use.block, home))
   })

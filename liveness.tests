@@ -20,7 +20,7 @@ test "a trace that stops at a block's floor has all of that block" (seed: u64) {
     liveness = random_liveness(edit rng)
     for number in 0..liveness.lives.size {
       whole = liveness.range(number)
-      for _, other in liveness.lives {
+      for other in liveness.lives {
         block = other.definition.block
         var trace = liveness.begin_trace(number), tracer = liveness.new_tracer()
         floor = liveness.nesting.floor(block, trace.home)
@@ -39,8 +39,8 @@ test "a shadow finds just the overlaps that tracing an input does" (seed: u64) {
     for other in 0..liveness.lives.size {
       range = liveness.range(other)
       shadow = Shadow.of(range, liveness.predecessors)
-      for input, life in liveness.lives.values() {
-        if not life.uses.any(use => use.step == end_step) { continue }
+      for input, life in liveness.lives {
+        if not life.last_uses.any(use => use.step == end_step) { continue }
         expect liveness.is_in_shadow(input, range, shadow)
           == liveness.range(input).any((block, span) => is_taken(range, block, span))
       }
@@ -52,14 +52,15 @@ test "wherever a trace is stopped, it has queued each block once at most" (seed:
   var rng = random.new(seed)
   for _ in 0..20 {
     liveness = random_liveness(edit rng)
-    for number, life in liveness.lives.values() {
+    for number, life in liveness.lives {
       for block, _ in liveness.range(number) {
         var trace = liveness.begin_trace(number), tracer = liveness.new_tracer()
         rival = Map.of_pairs([(block, Span { until: end_step })])
         _ = liveness.extend_trace(edit trace, 0, rival, edit tracer)
 
         // Its uses were there from the start.
-        queued = trace.pending.unordered().map(it => it.use).filter(it => not life.uses.has(it))
+        queued =
+          trace.pending.unordered().map(it => it.use).filter(it => not life.last_uses.has(it))
         expect queued.size == Set.of(queued).size
       }
     }

@@ -50,7 +50,8 @@ fn Plan.check_owner<V: Owned, I: Instruction>(
   proved require function.blocks.size > 0 and function.has_definitions(scopes.definitions)
   claim if succeeds { @is_sound_owner(function, owner) }
 
-  if scopes.home_of(owner.value) != owner.stretch.home or not @nesting.is_closed(owner.stretch) {
+  home = Point.defining(owner.value, scopes.definitions).block
+  if home != owner.stretch.home or not @nesting.is_closed(owner.stretch) {
     fail :wrong_stretch(owner.value)
   }
 }

@@ -37,12 +37,12 @@ pub fn Sharing.new(liveness: Liveness) -> Sharing {
 
 // Has a merge share with each input that it can, if it's kept.
 pub fn Sharing.add<V: Owned>(edit self, merge: Merge<V>, home: Block, liveness: Liveness) {
-  number = liveness.lives.position(merge.value) else return
+  number = liveness.number_of(merge.value) else return
   @begin(@leader(number), liveness)
 
   var shadow: Shadow? = none, wasted: Size = 0
   for source in liveness.predecessors[home.index] {
-    input = liveness.lives.position(merge.inputs[source]) else panic("its inputs have numbers")
+    input = liveness.number_of(merge.inputs[source]) else panic("its inputs have numbers")
     (group, rival) = (@leader(number), @leader(input))
     pair = (min(group, rival), max(group, rival))
     if group == rival or liveness.plainly_spans(input, home) or @clashes.has(pair) { continue }
@@ -78,8 +78,8 @@ pub fn Sharing.add<V: Owned>(edit self, merge: Merge<V>, home: Block, liveness: 
 
 // Returns the first of the values that share this one's slot.
 pub fn Sharing.first_with(self, value: Value, liveness: Liveness) -> Value {
-  number = liveness.lives.position(value) else return value
-  liveness.lives.key_at(@groups[@leader(number)].first)
+  number = liveness.number_of(value) else return value
+  liveness.value_at(@groups[@leader(number)].first)
 }
 
 fn Sharing.leader(self, number: Size) -> Size {

@@ -14,6 +14,7 @@ import ./dominance { Dominance, passes_dominators }
 import ./liveness { Liveness }
 import ./lookup { Lookup }
 import ./nesting { Nesting, Stretch }
+import ./points { Point }
 import ./redundancy { needless_merges }
 import ./resolution { Origin, Resolution, Survivor, definition_of, resolve }
 import ./sharing { Sharing }
