@@ -1,11 +1,9 @@
 // Finds the merges that the conversion to slots has to keep, and where those and their inputs are
 // needed. No other value can share a slot, so no other is looked at. Here they're numbered from 0.
 
-import ./block_tables { BlockSet }
 import ./dominance { Dominance }
 import ./nesting { Nesting }
 import ./points { Point, end_step }
-import ./shadow { Shadow }
 import ./ssa { Block, Definition, Function, Instruction, Value }
 
 pub type Liveness {
@@ -36,48 +34,6 @@ fn Life.of(definition: Point, take uses: List<Point>, nesting: Nesting) -> Life 
 
 // The use that comes last in the nesting's order.
 fn Life.final_use(self) -> Point { @last_uses[0] }
-
-// The part of a block in which a slot is taken: from its start until the step `until`, and from the
-// step `from` to its end. Two parts are enough, since a statement only shares a slot if it's a
-// merge's input, and then it's needed until its block ends.
-pub data Span { until: u32 = 0, from: u32 = end_step }
-
-// It leaves out the blocks in which the slot is free throughout.
-pub type Range = Map<Block, Span>
-
-// A value's range, as far as it's been found by going back from its uses toward its definition.
-// The span in its home is there from the start.
-pub data Trace { home: Block, range: Range = Range(), pending: Heap<Pending> = Heap() }
-
-// A point that the value has to get to, and the position of its block in the nesting's order.
-pub data Pending { position: Size, use: Point }
-
-// One of these serves all of a function's traces.
-pub data Tracer {
-  // The blocks whose ends have been queued, since a trace was last carried on.
-  queued: BlockSet,
-  // The number of blocks and jumps that have been looked at.
-  work: Size = 0,
-}
-
-fn is_later(one: Pending, other: Pending) -> Bool { one.position > other.position }
-
-// A step reads its operands before it's defined, so one part may end where another begins.
-pub fn Span.overlaps(self, other: Span) -> Bool {
-  (@until > 0 and other.until > 0)
-    or (@from < end_step and other.from < end_step)
-    or @until > other.from
-    or other.until > @from
-}
-
-pub fn Span.include(edit self, other: Span) {
-  @until = max(@until, other.until)
-  @from = min(@from, other.from)
-}
-
-pub fn is_taken(range: Range, block: Block, span: Span) -> Bool {
-  range.get(block) is some(taken) and taken.overlaps(span)
-}
 
 // Takes a valid function, and what the verifier worked out about it.
 pub fn Liveness.of<V: Owned, I: Instruction>(
@@ -168,6 +124,8 @@ pub fn Liveness.number_of(self, value: Value) -> Size? { @values.position(value)
 
 pub fn Liveness.value_at(self, number: Size) -> Value { @values.key_at(number) }
 
+pub fn Liveness.home_of(self, number: Size) -> Block { @lives[number].definition.block }
+
 // Whether an instruction that can run uses this merge, directly or through other merges.
 pub fn Liveness.is_kept(self, merge: Value) -> Bool { @values.has(merge) }
 
@@ -176,60 +134,6 @@ pub fn Liveness.is_kept(self, merge: Value) -> Bool { @values.has(merge) }
 pub fn Liveness.plainly_spans(self, number: Size, block: Block) -> Bool {
   life = @lives[number]
   @nesting.plainly_leads(block, life.final_use().block, life.definition.block)
-}
-
-pub fn Liveness.begin_trace(self, number: Size) -> Trace {
-  life = @lives[number]
-  Point { block: home, step } = life.definition
-  var trace = Trace { home }, until: u32 = 0
-  for use in life.last_uses {
-    @add_pending(edit trace, use)
-    until = max(until, if use.block == home { use.step } else { end_step })
-  }
-
-  trace.range[home] = if step > 0 { Span { from: step } } else { Span { until } }
-  trace
-}
-
-pub fn Liveness.new_tracer(self) -> Tracer { Tracer { queued: BlockSet.new(@predecessors.size) } }
-
-// Carries a trace on until it has every block from the position `floor` up, which has to be 0 or
-// one of the nesting's floors for its home. It stops early, and returns false, if what it's about
-// to add overlaps `rival`.
-pub fn Liveness.extend_trace(
-  self,
-  edit trace: Trace,
-  floor: Size,
-  rival: Range,
-  edit tracer: Tracer,
-) -> Bool {
-  tracer.queued.clear()
-  while trace.pending.peek() is some(next) and next.position >= floor {
-    Point { block, step } = next.use
-
-    // This comes first, since the overlap is often at a join with a great many jumps to queue.
-    if is_taken(rival, block, Span { until: step }) { return false }
-    trace.pending.pop(is_later)
-
-    edit span = trace.range.get_or_insert(block, Span {})
-    before = span.until
-    span.until = max(before, step)
-    if before > 0 { continue }
-
-    tracer.work += 1 + @predecessors[block.index].size
-    for source in @predecessors[block.index] {
-      if tracer.queued.has(source) { continue }
-      tracer.queued.add(source)
-      @add_pending(edit trace, Point { block: source, step: end_step })
-    }
-  }
-
-  true
-}
-
-fn Liveness.add_pending(self, edit trace: Trace, use: Point) {
-  if use.block == trace.home { return }
-  trace.pending.push(Pending { position: @nesting.position(use.block), use }, is_later)
 }
 
 // Lists the values that are needed as each block starts, apart from those that it defines. Each is
@@ -250,16 +154,4 @@ pub fn Liveness.live_on_entry(self, floor_for: fn(Value) -> Size) -> List<List<V
   }
 
   live
-}
-
-// Whether a merge's input overlaps a range, without finding the input's own. If the shadow was made
-// before the range last grew, this may miss an overlap, but never makes one up.
-pub fn Liveness.is_in_shadow(self, input: Size, range: Range, shadow: Shadow) -> Bool {
-  life = @lives[input]
-  Point { block: home, step } = life.definition
-  at_home = if step > 0 { Span { from: step } } else { Span { until: end_step } }
-  is_taken(range, home, at_home) or life.last_uses.any(use => {
-    use.block != home
-      and (is_taken(range, use.block, Span { until: use.step }) or shadow.reaches(use.block, home))
-  })
 }

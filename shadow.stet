@@ -2,7 +2,9 @@
 // Making one takes a pass over the whole function, so it only pays if many values are asked about.
 
 import ./dominance { flow_graph }
-import ./liveness { Range }
+import ./liveness { Life }
+import ./points { Point, end_step }
+import ./ranges { Range, Span, is_taken }
 import ./ssa { Block, entry }
 
 // The blocks are let in one at a time, in postorder, so each comes after all that it dominates. A
@@ -32,10 +34,21 @@ pub fn Shadow.of(range: Range, predecessors: [List<Block>]) -> Shadow {
   shadow
 }
 
+// Whether a merge's input overlaps the range that cast this shadow, without a search for the
+// input's own. If the range has grown since, this may miss an overlap, but never makes one up.
+pub fn Shadow.catches(self, input: Life, range: Range) -> Bool {
+  Point { block: home, step } = input.definition
+  at_home = if step > 0 { Span { from: step } } else { Span { until: end_step } }
+  is_taken(range, home, at_home) or input.last_uses.any(use => {
+    use.block != home
+      and (is_taken(range, use.block, Span { until: use.step }) or @reaches(use.block, home))
+  })
+}
+
 // Whether a path leads from one of the range's blocks to `block` without passing `home`, which has
 // to be one of the other blocks that dominate it. Such a path only has blocks that `home`
 // dominates.
-pub fn Shadow.reaches(self, block: Block, home: Block) -> Bool {
+fn Shadow.reaches(self, block: Block, home: Block) -> Bool {
   @shaded_at[block.index] is some(shaded)
     and @let_in_at[home.index] is some(limit)
     and shaded < limit
