@@ -57,8 +57,8 @@ fn Function.plan(self, tables: Tables) -> Plan {
   var plan = Plan { nesting: Nesting.of(tables.predecessors, dominance) }
   liveness = Liveness.of(self, tables.predecessors, definitions, plan.nesting)
   var sharing = Sharing.new(liveness)
-  for index, block in @blocks {
-    for merge in block.merges { sharing.add(merge, Block { index: u32(index) }, liveness) }
+  for block in @blocks {
+    for merge in block.merges { sharing.add(merge, liveness) }
   }
 
   for value in @kept_values(liveness, dominance) {

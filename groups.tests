@@ -31,11 +31,11 @@ test "a search that stops at a block's floor has all of that block" (seed: u64) 
     liveness = random_liveness(edit rng)
     for number in 0..liveness.lives.size {
       whole = range_of(liveness, number)
-      for other in liveness.lives {
-        block = other.definition.block
+      for other in 0..liveness.lives.size {
+        block = liveness.home_of(other)
         floor = liveness.nesting.floor(block, liveness.home_of(number))
         expect range_of(liveness, number, floor).get(block) == whole.get(block)
-        if liveness.plainly_spans(number, block) { expect whole[block] == Span { until: end_step } }
+        if liveness.plainly_spans(number, other) { expect whole[block] == Span { until: end_step } }
       }
     }
   }

@@ -129,11 +129,10 @@ pub fn Liveness.home_of(self, number: Size) -> Block { @lives[number].definition
 // Whether an instruction that can run uses this merge, directly or through other merges.
 pub fn Liveness.is_kept(self, merge: Value) -> Bool { @values.has(merge) }
 
-// If this is true, the value is needed all through the block. It takes no search, so it misses
-// some.
-pub fn Liveness.plainly_spans(self, number: Size, block: Block) -> Bool {
-  life = @lives[number]
-  @nesting.plainly_leads(block, life.final_use().block, life.definition.block)
+// If this is true, the value is needed all through the block that defines `other`, so the two
+// overlap. It takes no search, so it misses some that do.
+pub fn Liveness.plainly_spans(self, number: Size, other: Size) -> Bool {
+  @nesting.plainly_leads(@home_of(other), @lives[number].final_use().block, @home_of(number))
 }
 
 // Lists the values that are needed as each block starts, apart from those that it defines. Each is

@@ -1,11 +1,30 @@
 // Tells whether a value is needed all through one of a range's blocks, from just the value's uses.
-// Making one takes a pass over the whole function, so it only pays if many values are asked about.
+// The top of sharing.stet says which shape of function needs this.
 
 import ./dominance { flow_graph }
-import ./liveness { Life }
+import ./liveness { Life, Liveness }
 import ./points { Point, end_step }
 import ./ranges { Range, Span, is_taken }
 import ./ssa { Block, entry }
+
+// One merge's shadow. Casting it takes a pass over the whole function, so that's put off until as
+// much work has gone on comparisons that ended in an overlap. Then it's cast again each time that
+// as much more has, since the merge's range may have grown.
+pub type LazyShadow { latest: Shadow? = none, wasted: Size = 0 }
+
+pub fn LazyShadow.new() -> LazyShadow { LazyShadow {} }
+
+pub fn LazyShadow.note_waste(edit self, work: Size) { @wasted += work }
+
+// If this is true, the input overlaps the range, which is that of the merge's group.
+pub fn LazyShadow.catches(edit self, input: Size, range: Range, liveness: Liveness) -> Bool {
+  if @wasted > liveness.flow_size {
+    @latest = Shadow.of(range, liveness.predecessors)
+    @wasted = 0
+  }
+
+  @latest is some(shadow) and shadow.catches(liveness.lives[input], range)
+}
 
 // The blocks are let in one at a time, in postorder, so each comes after all that it dominates. A
 // block is shaded as soon as the blocks that are in make a path to it from one in the range.

@@ -1,5 +1,5 @@
 // Finds most of the long paths in a function at once, since they share a block with its longest
-// one.
+// one. The top of sharing.stet says which shape of function needs this.
 
 import graph { Graph }
 
