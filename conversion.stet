@@ -1,4 +1,5 @@
-// Turns a function's merges into copies between slots.
+// Turns a function's merges into copies between slots. It makes a plan (planning.stet), has that
+// audited (plan_audit.stet), and then lays out the blocks by it (layout.stet).
 
 part of ssa
 
@@ -8,11 +9,11 @@ pub fn Function.into_slots(take self) -> SlotFunction<V, I> fails Violation | Wr
   claim if succeeds { (old self).is_valid() and result.does_the_same_as(old self) }
 
   tables = @verified_tables()
-  plan = @plan(tables)
-  plan.audit(self, tables) catch flaw { panic("the conversion made a wrong plan: {flaw}") }
+  annotated = @annotated_plan(tables)
+  annotated.audit(self, tables) catch flaw { panic("the conversion made a wrong plan: {flaw}") }
 
-  spec (original, audited) = (self, plan)
-  converted = lay_out(self, plan, tables.scopes.dominance)
+  spec (original, audited) = (self, annotated)
+  converted = lay_out(self, take annotated.plan, tables.scopes.dominance)
   proof audit_suffices(converted, original, audited, tables)
   converted
 }
@@ -20,20 +21,11 @@ pub fn Function.into_slots(take self) -> SlotFunction<V, I> fails Violation | Wr
 // Says where each value is kept, and what has to be copied.
 type Plan {
   slot_count: u32 = 0,
+  // New slots come in order, each with the value that's first in the nesting's order.
   slots: Map<Value, Slot> = Map(),
   // By the jump's source and target. A jump that needs none is left out.
   copies: Map<(Block, Block), List<SlotCopy>> = Map(),
-  // The rest is for the audit.
-  nesting: Nesting,
-  owners: Map<Slot, Owner> = Map(),
-  // For each block, the values that have to come through its jumps in slots that they don't own
-  // there.
-  carried: List<List<Value>> = [],
 }
-
-// A slot's first value, and the stretch after its definition in which nothing else writes the slot.
-// The audit needn't follow the value through those blocks.
-type Owner { value: Value, stretch: Stretch }
 
 fn Plan.copies_on(self, source: Block, target: Block) -> [SlotCopy] {
   if @copies.get((source, target)) is some(copies) { copies } else { [] }

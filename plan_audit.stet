@@ -10,12 +10,12 @@ type PlanFlaw = not_in_its_slot(Value) | overwritten(Slot) | wrong_stretch(Value
 // Which value some of the slots are known to hold.
 type Holdings = Map<Slot, Value>
 
-fn Plan.audit<V: Owned, I: Instruction>(self, function: Function<V, I>, tables: Tables)
+fn AnnotatedPlan.audit<V: Owned, I: Instruction>(self, function: Function<V, I>, tables: Tables)
     fails PlanFlaw {
   proved require function.has_tables(tables) and @has_nesting_for(tables)
   claim if succeeds { @is_sound(function, tables.scopes.dominance) }
 
-  for _, owner in @owners {
+  for owner in @owners {
     @check_owner<V, I>(proof_only(function), owner, tables.scopes)
   }
 
@@ -25,8 +25,11 @@ fn Plan.audit<V: Owned, I: Instruction>(self, function: Function<V, I>, tables: 
   }
 }
 
-fn Plan.check_block<V: Owned, I: Instruction>(self, function: Function<V, I>, source: Block)
-    fails PlanFlaw {
+fn AnnotatedPlan.check_block<V: Owned, I: Instruction>(
+  self,
+  function: Function<V, I>,
+  source: Block,
+) fails PlanFlaw {
   proved require source.index < function.blocks.size
   proved require every target in function.blocks[source.index].successors {
     @nesting.allows_jump(source.index, target.index)
@@ -41,7 +44,7 @@ fn Plan.check_block<V: Owned, I: Instruction>(self, function: Function<V, I>, so
   for target in Set.of(block.successors) { @check_jump(function, source, target, held) }
 }
 
-fn Plan.check_owner<V: Owned, I: Instruction>(
+fn AnnotatedPlan.check_owner<V: Owned, I: Instruction>(
   self,
   function: ProofOnly<Function<V, I>>,
   owner: Owner,
@@ -57,7 +60,7 @@ fn Plan.check_owner<V: Owned, I: Instruction>(
 }
 
 // What the jumps to a block are checked to bring it, or for the entry, the initial values.
-fn Plan.held_at_start<V: Owned, I: Instruction>(
+fn AnnotatedPlan.held_at_start<V: Owned, I: Instruction>(
   self,
   function: Function<V, I>,
   here: Block,
@@ -69,15 +72,15 @@ fn Plan.held_at_start<V: Owned, I: Instruction>(
   if here == entry { return @held_initially(function.initial_values) }
 
   var held = Holdings()
-  for value in @carried[here.index] { held[@slots[value]] = value }
+  for value in @carried[here.index] { held[@plan.slots[value]] = value }
   for merge in function.blocks[here.index].merges {
-    if @slots.get(merge.value) is some(slot) { held[slot] = merge.value }
+    if @plan.slots.get(merge.value) is some(slot) { held[slot] = merge.value }
   }
 
   held
 }
 
-fn Plan.held_initially<V: Owned>(self, initial_values: [InitialValue<V>]) -> Holdings
+fn AnnotatedPlan.held_initially<V: Owned>(self, initial_values: [InitialValue<V>]) -> Holdings
     fails PlanFlaw {
   claim if succeeds { @parts_initial_values(initial_values) }
   claim if succeeds {
@@ -89,10 +92,10 @@ fn Plan.held_initially<V: Owned>(self, initial_values: [InitialValue<V>]) -> Hol
   var held = Holdings()
   for done, initial in initial_values {
     invariant @parts_initial_values(initial_values[..done]) and every at in 0..done {
-      @slots.get(initial_values[at].value) is some(taken) and held.has(taken)
+      @plan.slots.get(initial_values[at].value) is some(taken) and held.has(taken)
     }
 
-    slot = @slots[initial.value]
+    slot = @plan.slots[initial.value]
     if held.has(slot) { fail :overwritten(slot) }
     @define(initial.value, entry, edit held)
   }
@@ -100,7 +103,7 @@ fn Plan.held_initially<V: Owned>(self, initial_values: [InitialValue<V>]) -> Hol
   held
 }
 
-fn Plan.check_statements<V: Owned, I: Instruction>(
+fn AnnotatedPlan.check_statements<V: Owned, I: Instruction>(
   self,
   function: Function<V, I>,
   here: Block,
@@ -124,9 +127,9 @@ fn Plan.check_statements<V: Owned, I: Instruction>(
   }
 }
 
-fn Plan.define(self, value: Value, here: Block, edit held: Holdings) fails PlanFlaw {
-  slot = @slots[value]
-  if @owners.get(slot) is some(owner)
+fn AnnotatedPlan.define(self, value: Value, here: Block, edit held: Holdings) fails PlanFlaw {
+  slot = @plan.slots[value]
+  if @owners.get(slot.index) is some(owner)
       and owner.value != value
       and @nesting.position(here) < owner.stretch.end {
     fail :overwritten(slot)
@@ -135,20 +138,21 @@ fn Plan.define(self, value: Value, here: Block, edit held: Holdings) fails PlanF
   held[slot] = value
 }
 
-fn Plan.is_held(self, value: Value, here: Block, held: Holdings) -> Bool {
+fn AnnotatedPlan.is_held(self, value: Value, here: Block, held: Holdings) -> Bool {
   claim result == @takes_as_held(value, here, held)
 
-  @slots.get(value) is some(slot) and (held.get(slot) == value or @owner_in(slot, here) == value)
+  @plan.slots.get(value) is some(slot)
+    and (held.get(slot) == value or @owner_in(slot, here) == value)
 }
 
-fn Plan.owner_in(self, slot: Slot, here: Block) -> Value? {
+fn AnnotatedPlan.owner_in(self, slot: Slot, here: Block) -> Value? {
   claim result == @owner_at(slot, here)
 
-  owner = try @owners.get(slot)
+  owner = try @owners.get(slot.index)
   if @nesting.covers(owner.stretch, here) { owner.value } else { none }
 }
 
-fn Plan.check_jump<V: Owned, I: Instruction>(
+fn AnnotatedPlan.check_jump<V: Owned, I: Instruction>(
   self,
   function: Function<V, I>,
   source: Block,
@@ -160,20 +164,21 @@ fn Plan.check_jump<V: Owned, I: Instruction>(
   proved require @is_true_of(held, function, source, function.blocks[source.index].statements.size)
   claim if succeeds { @is_sound_jump(function, source, target) }
 
-  origins = @origins(@copies_on(source, target), target)
+  origins = @origins(@plan.copies_on(source, target), target)
   for value in @carried[target.index] {
-    @check_arrives(value, @slots[value], origins, source, held)
+    @check_arrives(value, @plan.slots[value], origins, source, held)
   }
 
   for merge in function.blocks[target.index].merges {
-    if @slots.get(merge.value) is some(slot) {
+    if @plan.slots.get(merge.value) is some(slot) {
       @check_arrives(merge.inputs[source], slot, origins, source, held)
     }
   }
 }
 
 // For each slot that the copies write, the slot whose old contents it ends up with.
-fn Plan.origins(self, copies: [SlotCopy], target: Block) -> Map<Slot, Slot> fails PlanFlaw {
+fn AnnotatedPlan.origins(self, copies: [SlotCopy], target: Block) -> Map<Slot, Slot>
+    fails PlanFlaw {
   claim if succeeds {
     every slot: Slot {
       (result.get(slot) else slot) == origin_of(copies, copies.size, slot)
@@ -194,7 +199,7 @@ fn Plan.origins(self, copies: [SlotCopy], target: Block) -> Map<Slot, Slot> fail
   origins
 }
 
-fn Plan.check_arrives(
+fn AnnotatedPlan.check_arrives(
   self,
   value: Value,
   slot: Slot,
@@ -202,7 +207,7 @@ fn Plan.check_arrives(
   source: Block,
   held: Holdings,
 ) fails PlanFlaw {
-  if not @is_held(value, source, held) or @slots[value] != (origins.get(slot) else slot) {
+  if not @is_held(value, source, held) or @plan.slots[value] != (origins.get(slot) else slot) {
     fail :not_in_its_slot(value)
   }
 }

@@ -2,33 +2,32 @@
 
 part of ssa
 
-fn Function.plan(self, tables: Tables) -> Plan {
+fn Function.annotated_plan(self, tables: Tables) -> AnnotatedPlan {
   proved require @has_tables(tables)
   claim result.has_nesting_for(tables)
 
   Scopes { definitions, dominance } = tables.scopes
-  var plan = Plan { nesting: Nesting.of(tables.predecessors, dominance) }
-  liveness = Liveness.of(self, tables.predecessors, definitions, plan.nesting)
+  nesting = Nesting.of(tables.predecessors, dominance)
+  liveness = Liveness.of(self, tables.predecessors, definitions, nesting)
+  AnnotatedPlan.of(@plan(liveness), nesting, liveness, definitions)
+}
+
+fn Function.plan(self, liveness: Liveness) -> Plan {
   var sharing = Sharing.new(liveness)
   for block in @blocks {
     for merge in block.merges { sharing.add(merge, liveness) }
   }
 
-  for value in @kept_values(liveness, dominance) {
-    plan.give_slot(value, sharing.first_with(value, liveness), tables)
-  }
-
-  plan.carried = liveness.live_on_entry(value => {
-    owner = plan.owners[plan.slots[value]]
-    if owner.value == value { owner.stretch.end } else { 0 }
-  })
+  var plan = Plan {}
+  for value in @kept_values(liveness) { plan.give_slot(value, sharing.first_with(value, liveness)) }
 
   plan.add_copies(@blocks, liveness.predecessors)
   plan
 }
 
 // Lists the values that get slots, in the order of a listing.
-fn Function.kept_values(self, liveness: Liveness, dominance: Dominance) -> List<Value> {
+fn Function.kept_values(self, liveness: Liveness) -> List<Value> {
+  dominance = liveness.nesting.dominance
   var values = @initial_values.map(initial => initial.value)
   for index, block in @blocks {
     if not dominance.is_reachable(Block { index: u32(index) }) { continue }
@@ -43,21 +42,13 @@ fn Function.kept_values(self, liveness: Liveness, dominance: Dominance) -> List<
 }
 
 // `first` is the first of the values that share the slot.
-fn Plan.give_slot(edit self, value: Value, first: Value, tables: Tables) {
-  slot = copy @slots.get_or_insert(first, Slot { index: @slot_count })
-  if slot.index == @slot_count {
-    home = Point.defining(first, tables.scopes.definitions).block
-    stretch = Stretch { home, end: tables.predecessors.size }
-    @owners[slot] = Owner { value: first, stretch }
+fn Plan.give_slot(edit self, value: Value, first: Value) {
+  slot = copy @slots.get_or_insert_by(first, () => {
     @slot_count += 1
-  }
+    Slot { index: @slot_count - 1 }
+  })
 
-  if value == first { return }
-
-  @slots[value] = slot
-  edit stretch = @owners[slot].stretch
-  home = Point.defining(value, tables.scopes.definitions).block
-  stretch.end = min(stretch.end, @nesting.floor(home, stretch.home))
+  if value != first { @slots[value] = slot }
 }
 
 // Call this once the values have their slots, since the spare slot comes after those.

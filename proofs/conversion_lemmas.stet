@@ -2,25 +2,25 @@
 
 part of ssa
 
-spec fn Plan.has_nesting_for(self, tables: Tables) -> Bool {
+spec fn AnnotatedPlan.has_nesting_for(self, tables: Tables) -> Bool {
   identical(@nesting.dominance, tables.scopes.dominance) and @nesting.fits(tables.predecessors)
 }
 
-spec fn Plan.owner_at(self, slot: Slot, here: Block) -> Value? {
-  owner = try @owners.get(slot)
+spec fn AnnotatedPlan.owner_at(self, slot: Slot, here: Block) -> Value? {
+  owner = try @owners.get(slot.index)
   if @nesting.is_in(owner.stretch, here.index) { owner.value } else { none }
 }
 
-spec fn Plan.is_owner(self, value: Value, here: Block) -> Bool {
-  @slots.get(value) is some(slot) and @owner_at(slot, here) == value
+spec fn AnnotatedPlan.is_owner(self, value: Value, here: Block) -> Bool {
+  @plan.slots.get(value) is some(slot) and @owner_at(slot, here) == value
 }
 
-spec fn Plan.takes_as_held(self, value: Value, here: Block, held: Holdings) -> Bool {
-  @is_owner(value, here) or (@slots.get(value) is some(slot) and held.get(slot) == value)
+spec fn AnnotatedPlan.takes_as_held(self, value: Value, here: Block, held: Holdings) -> Bool {
+  @is_owner(value, here) or (@plan.slots.get(value) is some(slot) and held.get(slot) == value)
 }
 
 // Whether a value is in its slot once that many of a block's statements have run.
-spec fn Plan.holds<V: Owned, I: Instruction>(
+spec fn AnnotatedPlan.holds<V: Owned, I: Instruction>(
   self,
   function: Function<V, I>,
   here: Block,
@@ -30,15 +30,16 @@ spec fn Plan.holds<V: Owned, I: Instruction>(
   decreases done
 
   block = function.blocks.get(here.index) else return false
-  if not @slots.has(value) { return false }
+  if not @plan.slots.has(value) { return false }
   if not 0 < done <= block.statements.size { return @starts_with(function, here, value) }
 
   defined = block.statements[done - 1].value
   defined == value
-    or (@slots.get(defined) != @slots.get(value) and @holds(function, here, done - 1, value))
+    or (@plan.slots.get(defined) != @plan.slots.get(value)
+      and @holds(function, here, done - 1, value))
 }
 
-spec fn Plan.starts_with<V: Owned, I: Instruction>(
+spec fn AnnotatedPlan.starts_with<V: Owned, I: Instruction>(
   self,
   function: Function<V, I>,
   here: Block,
@@ -55,7 +56,7 @@ spec fn Plan.starts_with<V: Owned, I: Instruction>(
 }
 
 // Whether all that the audit takes to be in its slot really is.
-spec fn Plan.is_true_of<V: Owned, I: Instruction>(
+spec fn AnnotatedPlan.is_true_of<V: Owned, I: Instruction>(
   self,
   held: Holdings,
   function: Function<V, I>,
@@ -67,14 +68,14 @@ spec fn Plan.is_true_of<V: Owned, I: Instruction>(
   }
 }
 
-spec fn Plan.may_define(self, value: Value, here: Block) -> Bool {
-  @slots.get(value) is some(slot)
-    and if @owners.get(slot) is some(owner) {
+spec fn AnnotatedPlan.may_define(self, value: Value, here: Block) -> Bool {
+  @plan.slots.get(value) is some(slot)
+    and if @owners.get(slot.index) is some(owner) {
       owner.value == value or @nesting.place(here.index) >= owner.stretch.end
     }
 }
 
-spec fn Plan.respects_owners<V: Owned, I: Instruction>(
+spec fn AnnotatedPlan.respects_owners<V: Owned, I: Instruction>(
   self,
   function: Function<V, I>,
   here: Block,
@@ -84,7 +85,7 @@ spec fn Plan.respects_owners<V: Owned, I: Instruction>(
 }
 
 // Whether the only way into an owner's stretch is through the block that defines it.
-spec fn Plan.is_sound_owner<V: Owned, I: Instruction>(
+spec fn AnnotatedPlan.is_sound_owner<V: Owned, I: Instruction>(
   self,
   function: Function<V, I>,
   owner: Owner,
@@ -97,10 +98,13 @@ spec fn Plan.is_sound_owner<V: Owned, I: Instruction>(
         and any initial in function.initial_values { initial.value == owner.value }))
 }
 
-spec fn Plan.parts_initial_values<V: Owned>(self, initial_values: [InitialValue<V>]) -> Bool {
+spec fn AnnotatedPlan.parts_initial_values<V: Owned>(
+  self,
+  initial_values: [InitialValue<V>],
+) -> Bool {
   every at, initial in initial_values {
     @may_define(initial.value, entry) and every earlier in 0..at {
-      @slots.get(initial_values[earlier].value) != @slots.get(initial.value)
+      @plan.slots.get(initial_values[earlier].value) != @plan.slots.get(initial.value)
     }
   }
 }
@@ -118,7 +122,7 @@ spec fn origin_of(copies: [SlotCopy], done: Int, slot: Slot) -> Slot {
 }
 
 // Whether a jump's copies leave a slot with a value that its source ends with.
-spec fn Plan.brings<V: Owned, I: Instruction>(
+spec fn AnnotatedPlan.brings<V: Owned, I: Instruction>(
   self,
   function: Function<V, I>,
   source: Block,
@@ -127,18 +131,18 @@ spec fn Plan.brings<V: Owned, I: Instruction>(
   slot: Slot,
 ) -> Bool {
   block = function.blocks.get(source.index) else return false
-  copies = @copies_on(source, target)
+  copies = @plan.copies_on(source, target)
   @holds(function, source, block.statements.size, value)
-    and @slots.get(value) == origin_of(copies, copies.size, slot)
+    and @plan.slots.get(value) == origin_of(copies, copies.size, slot)
 }
 
-spec fn Plan.is_sound_jump<V: Owned, I: Instruction>(
+spec fn AnnotatedPlan.is_sound_jump<V: Owned, I: Instruction>(
   self,
   function: Function<V, I>,
   source: Block,
   target: Block,
 ) -> Bool {
-  copies = @copies_on(source, target)
+  copies = @plan.copies_on(source, target)
   target.index < function.blocks.size
     and target.index < @carried.size
     and @nesting.allows_jump(source.index, target.index)
@@ -147,17 +151,17 @@ spec fn Plan.is_sound_jump<V: Owned, I: Instruction>(
     })
     and (every value: Value {
       if @carried[target.index].has(value) {
-        @slots.get(value) is some(slot) and @brings(function, source, target, value, slot)
+        @plan.slots.get(value) is some(slot) and @brings(function, source, target, value, slot)
       }
     })
     and every merge in function.blocks[target.index].merges {
-      if @slots.get(merge.value) is some(slot) {
+      if @plan.slots.get(merge.value) is some(slot) {
         merge.inputs.get(source) is some(input) and @brings(function, source, target, input, slot)
       }
     }
 }
 
-spec fn Plan.has_operands<V: Owned, I: Instruction>(
+spec fn AnnotatedPlan.has_operands<V: Owned, I: Instruction>(
   self,
   function: Function<V, I>,
   here: Block,
@@ -168,7 +172,7 @@ spec fn Plan.has_operands<V: Owned, I: Instruction>(
   }
 }
 
-spec fn Plan.is_sound_block<V: Owned, I: Instruction>(
+spec fn AnnotatedPlan.is_sound_block<V: Owned, I: Instruction>(
   self,
   function: Function<V, I>,
   here: Block,
@@ -180,13 +184,13 @@ spec fn Plan.is_sound_block<V: Owned, I: Instruction>(
     }
 }
 
-spec fn Plan.is_sound<V: Owned, I: Instruction>(
+spec fn AnnotatedPlan.is_sound<V: Owned, I: Instruction>(
   self,
   function: Function<V, I>,
   dominance: Dominance,
 ) -> Bool {
   @parts_initial_values(function.initial_values)
-    and (every _, owner in @owners { @is_sound_owner(function, owner) })
+    and (every owner in @owners { @is_sound_owner(function, owner) })
     and every here: Block {
       if here.index < function.blocks.size and dominance.has_position(here.index) {
         @is_sound_block(function, here)
@@ -274,13 +278,13 @@ spec fn SlotFunction.follows(
 spec fn SlotFunction.is_audited(
   self,
   original: Function<V, I>,
-  plan: Plan,
+  annotated: AnnotatedPlan,
   dominance: Dominance,
 ) -> Bool {
   original.has_plain_entry()
     and fits_blocks(dominance, original.blocks)
-    and plan.is_sound(original, dominance)
-    and @follows(plan, original, dominance)
+    and annotated.is_sound(original, dominance)
+    and @follows(annotated.plan, original, dominance)
 }
 
 // The last of the original blocks on a path.
@@ -293,11 +297,11 @@ spec fn Function.last_old_block(self, path: [Block]) -> Block {
 proof fn follows_original_path<V: Owned, I: Instruction>(
   converted: SlotFunction<V, I>,
   original: Function<V, I>,
-  plan: Plan,
+  annotated: AnnotatedPlan,
   dominance: Dominance,
   path: [Block],
 ) {
-  require converted.is_audited(original, plan, dominance), converted.is_path(path)
+  require converted.is_audited(original, annotated, dominance), converted.is_path(path)
   decreases path.size
 
   spec (plain, source) = (original.without_new_blocks(path), original.last_old_block(path))
@@ -311,12 +315,12 @@ proof fn follows_original_path<V: Owned, I: Instruction>(
       and ends_with_copies(
         converted.blocks[path[path.size - 1].index].steps,
         0,
-        plan.copies_on(source, target),
+        annotated.plan.copies_on(source, target),
       )
   }
 
   if path.size > 1 {
-    follows_original_path(converted, original, plan, dominance, path[..path.size - 1])
+    follows_original_path(converted, original, annotated, dominance, path[..path.size - 1])
   }
 }
 
@@ -358,12 +362,12 @@ spec fn Function.up_to_source(self, path: [Block]) -> [Block] {
 proof fn jump_makes_its_copies<V: Owned, I: Instruction>(
   converted: SlotFunction<V, I>,
   original: Function<V, I>,
-  plan: Plan,
+  annotated: AnnotatedPlan,
   dominance: Dominance,
   path: [Block],
   slot: Slot,
 ) {
-  require converted.is_audited(original, plan, dominance), converted.is_path(path)
+  require converted.is_audited(original, annotated, dominance), converted.is_path(path)
   require path.size > 1, path[path.size - 1].index < original.blocks.size
 
   spec (before, target) = (original.up_to_source(path), path[path.size - 1])
@@ -378,14 +382,18 @@ proof fn jump_makes_its_copies<V: Owned, I: Instruction>(
         original,
         before,
         block.statements.size,
-        origin_of(plan.copies_on(source, target), plan.copies_on(source, target).size, slot),
+        origin_of(
+          annotated.plan.copies_on(source, target),
+          annotated.plan.copies_on(source, target).size,
+          slot,
+        ),
       ),
     )
 
   previous = path[path.size - 2]
-  follows_original_path(converted, original, plan, dominance, path[..path.size - 1])
+  follows_original_path(converted, original, annotated, dominance, path[..path.size - 1])
   source = original.last_old_block(path[..path.size - 1])
-  copies = plan.copies_on(source, target)
+  copies = annotated.plan.copies_on(source, target)
   first = if previous == source { original.blocks[source.index].statements.size } else { 0 }
   prove ends_with_copies(converted.blocks[previous.index].steps, first, copies)
   copies_have_origins(converted.blocks[previous.index].steps, first, copies, copies.size, slot)
@@ -393,30 +401,32 @@ proof fn jump_makes_its_copies<V: Owned, I: Instruction>(
 
 // Before its stretch ends, an owner stays in its slot once it's there.
 proof fn owner_stays<V: Owned, I: Instruction>(
-  plan: Plan,
+  annotated: AnnotatedPlan,
   function: Function<V, I>,
   here: Block,
   done: Int,
   slot: Slot,
   owner: Owner,
 ) {
-  require plan.respects_owners(function, here),
+  require annotated.respects_owners(function, here),
     0 <= done <= function.blocks[here.index].statements.size
-  require plan.slots.get(owner.value) == slot, plan.owners.get(slot) == owner
-  require plan.nesting.place(here.index) < owner.stretch.end
+  require annotated.plan.slots.get(owner.value) == slot, annotated.owners.get(slot.index) == owner
+  require annotated.nesting.place(here.index) < owner.stretch.end
   decreases done
 
   spec statements = function.blocks[here.index].statements
-  claim if plan.starts_with(function, here, owner.value)
+  claim if annotated.starts_with(function, here, owner.value)
       or any at in 0..done { statements[at].value == owner.value } {
-    plan.holds(function, here, done, owner.value)
+    annotated.holds(function, here, done, owner.value)
   }
 
-  if done > 0 { owner_stays(plan, function, here, done - 1, slot, owner) }
+  if done > 0 {
+    owner_stays(annotated, function, here, done - 1, slot, owner)
+  }
 }
 
 proof fn jump_brings_owner<V: Owned, I: Instruction>(
-  plan: Plan,
+  annotated: AnnotatedPlan,
   function: Function<V, I>,
   source: Block,
   target: Block,
@@ -424,13 +434,23 @@ proof fn jump_brings_owner<V: Owned, I: Instruction>(
   slot: Slot,
 ) {
   require function.has_plain_entry(),
-    every _, owner in plan.owners { plan.is_sound_owner(function, owner) }
-  require plan.respects_owners(function, source), plan.is_sound_jump(function, source, target)
-  require plan.slots.get(value) == slot
-  claim if plan.is_owner(value, target) { plan.brings(function, source, target, value, slot) }
+    every owner in annotated.owners { annotated.is_sound_owner(function, owner) }
+  require annotated.respects_owners(function, source),
+    annotated.is_sound_jump(function, source, target)
+  require annotated.plan.slots.get(value) == slot
+  claim if annotated.is_owner(value, target) {
+    annotated.brings(function, source, target, value, slot)
+  }
 
-  if plan.is_owner(value, target) and plan.owners.get(slot) is some(owner) {
-    owner_stays(plan, function, source, function.blocks[source.index].statements.size, slot, owner)
+  if annotated.is_owner(value, target) and annotated.owners.get(slot.index) is some(owner) {
+    owner_stays(
+      annotated,
+      function,
+      source,
+      function.blocks[source.index].statements.size,
+      slot,
+      owner,
+    )
   }
 }
 
@@ -438,17 +458,18 @@ proof fn jump_brings_owner<V: Owned, I: Instruction>(
 proof fn held_value_is_in_its_slot<V: Owned, I: Instruction>(
   converted: SlotFunction<V, I>,
   original: Function<V, I>,
-  plan: Plan,
+  annotated: AnnotatedPlan,
   dominance: Dominance,
   path: [Block],
   done: Int,
   value: Value,
   slot: Slot,
 ) {
-  require converted.is_audited(original, plan, dominance), converted.is_path(path)
+  require converted.is_audited(original, annotated, dominance), converted.is_path(path)
   require path[path.size - 1].index < original.blocks.size
   require 0 <= done <= original.blocks[path[path.size - 1].index].statements.size
-  require plan.holds(original, path[path.size - 1], done, value), plan.slots.get(value) == slot
+  require annotated.holds(original, path[path.size - 1], done, value),
+    annotated.plan.slots.get(value) == slot
   decreases (path.size, done)
   claim identical(
     converted.content(original, path, done, slot),
@@ -457,33 +478,42 @@ proof fn held_value_is_in_its_slot<V: Owned, I: Instruction>(
 
   here = path[path.size - 1]
   block = original.blocks[here.index]
-  follows_original_path(converted, original, plan, dominance, path)
+  follows_original_path(converted, original, annotated, dominance, path)
   if done > 0 {
     prove is_step_for(
       converted.blocks[here.index].steps[done - 1],
       block.statements[done - 1],
-      plan.slots,
+      annotated.plan.slots,
     )
     if block.statements[done - 1].value != value {
-      held_value_is_in_its_slot(converted, original, plan, dominance, path, done - 1, value, slot)
+      held_value_is_in_its_slot(
+        converted,
+        original,
+        annotated,
+        dominance,
+        path,
+        done - 1,
+        value,
+        slot,
+      )
     }
   } else if path.size > 1 {
-    jump_makes_its_copies(converted, original, plan, dominance, path, slot)
+    jump_makes_its_copies(converted, original, annotated, dominance, path, slot)
     before = original.up_to_source(path)
-    follows_original_path(converted, original, plan, dominance, before)
+    follows_original_path(converted, original, annotated, dominance, before)
     source = before[before.size - 1]
-    jump_brings_owner(plan, original, source, here, value, slot)
+    jump_brings_owner(annotated, original, source, here, value, slot)
     input = if block.merges.first_where(each => each.value == value) is some(merge) {
       merge.inputs.get(source) else value
     } else {
       value
     }
 
-    copies = plan.copies_on(source, here)
+    copies = annotated.plan.copies_on(source, here)
     held_value_is_in_its_slot(
       converted,
       original,
-      plan,
+      annotated,
       dominance,
       before,
       original.blocks[source.index].statements.size,
@@ -496,11 +526,11 @@ proof fn held_value_is_in_its_slot<V: Owned, I: Instruction>(
 proof fn audit_suffices<V: Owned, I: Instruction>(
   converted: SlotFunction<V, I>,
   original: Function<V, I>,
-  plan: Plan,
+  annotated: AnnotatedPlan,
   tables: Tables,
 ) {
-  require original.has_tables(tables), plan.is_sound(original, tables.scopes.dominance)
-  require converted.follows(plan, original, tables.scopes.dominance)
+  require original.has_tables(tables), annotated.is_sound(original, tables.scopes.dominance)
+  require converted.follows(annotated.plan, original, tables.scopes.dominance)
   claim converted.does_the_same_as(original)
 
   dominance = tables.scopes.dominance
@@ -517,19 +547,21 @@ proof fn audit_suffices<V: Owned, I: Instruction>(
     if converted.is_path(route.path) { converted.runs_alike(original, route.path) }
   } by {
     path = route.path
-    follows_original_path(converted, original, plan, dominance, path)
+    follows_original_path(converted, original, annotated, dominance, path)
     if original.blocks.get(path[path.size - 1].index) is some(block) {
       prove every done, statement in block.statements {
         every operand in statement.instruction.operands() {
-          plan.slots.get(operand) is some(slot)
+          annotated.plan.slots.get(operand) is some(slot)
             and identical(
               converted.content(original, path, done, slot),
               original.content_so_far(original.without_new_blocks(path), done, operand),
             )
         }
       } by {
-        if plan.slots.get(operand) is some(slot) {
-          held_value_is_in_its_slot(converted, original, plan, dominance, path, done, operand, slot)
+        if annotated.plan.slots.get(operand) is some(slot) {
+          held_value_is_in_its_slot(
+            converted, original, annotated, dominance, path, done, operand, slot,
+          )
         }
       }
     }
