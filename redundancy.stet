@@ -1,25 +1,18 @@
-// Finds the merges that a finished function doesn't need, by the rule in resolution.stet: if
-// another value dominates a merge in the graph of how values flow, only that value can arrive.
+// Finds the merges that a finished function doesn't need. It makes the graph of how values flow,
+// and stand_ins.stet has the rule.
 
 import graph { Graph }
-import ./resolution { definition_of, fill_subtree }
 import ./ssa { BasicBlock, Instruction, Value }
+import ./stand_ins { stand_ins }
 
 // Returns the value that can stand in for each merge that isn't needed, in the order of a listing.
 // The blocks have to be valid, and those that can't be reached have to be empty.
 pub fn needless_merges<V: Owned, I: Instruction>(blocks: [BasicBlock<V, I>]) -> Map<Value, Value> {
   (values, flow) = flow_into_merges(blocks)
-  root = values.size
-  tree = flow.dominators(root).tree
-
-  var definitions = List<Value?>.filled(root, none)
-  for node in tree.successors(root) {
-    fill_subtree(edit definitions, tree, node, values.key_at(node))
-  }
-
   var replacements = Map<Value, Value>()
-  for node, value in values.into_list() {
-    if definitions[node] != value { replacements[value] = definition_of(definitions, node) }
+  for node, found in stand_ins(flow) {
+    stand_in = found else panic("in a valid function, every merge can be given a value")
+    if stand_in != node { replacements[values.key_at(node)] = values.key_at(stand_in) }
   }
 
   replacements

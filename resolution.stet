@@ -1,15 +1,11 @@
 // Decides which definition each read stands for, and which merges are needed, once every block has
-// been sealed.
-//
-// It makes a graph of how values flow. A root leads to each instruction and initial value, and each
-// read or merge is led to by its inputs. If some other node dominates a read or a merge there, then
-// only that node's value can ever arrive, so it can stand in. That one rule removes reads, merges
-// that became trivial late, and groups of merges that only pass one value among themselves.
+// been sealed. It makes the graph of how values flow, and stand_ins.stet has the rule.
 
 import graph { Graph }
 import ./dominance { Dominance }
 import ./lookup { Lookup, MergeId, Source }
 import ./ssa { Block, Value }
+import ./stand_ins { stand_ins }
 
 // Where the builder handed out a value, and what the lookup found if it's a read's.
 pub data Origin { block: Block, source: Source? = none }
@@ -37,27 +33,25 @@ type Nodes {
 // No reachable block may use a value from a block that doesn't dominate it.
 pub fn resolve(edit lookup: Lookup, origins: [Origin], dominance: Dominance) -> Resolution {
   nodes = Nodes.number(edit lookup, origins.size, dominance)
-  tree = nodes.flow(lookup, origins, dominance).dominators(nodes.root()).tree
+  chosen = stand_ins(nodes.flow(lookup, origins, dominance))
 
-  // Each child of the root is a definition, which stands for its whole subtree.
+  // The builder's values keep their numbers, and the merges that are needed take the next ones.
   var definitions = List<Value?>.filled(nodes.root(), none), needed = List<Size>()
-  for node in tree.successors(nodes.root()).sorted() {
-    if node >= nodes.first_merge { needed.push(node) }
-    index = if node < nodes.first_merge { node } else { u32(nodes.first_merge + needed.size - 1) }
-    fill_subtree(edit definitions, tree, node, Value { index })
+  for node, stand_in in chosen {
+    if stand_in != u32(node) { continue }
+    is_merge = node >= nodes.first_merge
+    index = if is_merge { nodes.first_merge + needed.size } else { node }
+    definitions[node] = Value { index: u32(index) }
+    if is_merge { needed.push(node) }
+  }
+
+  for node, stand_in in chosen {
+    if stand_in is some(top) { definitions[node] = definitions[top] }
   }
 
   survivors = needed.map(node => nodes.survivor(node, lookup, dominance, definitions))
   definitions.truncate(origins.size)
   Resolution { definitions, survivors }
-}
-
-pub fn fill_subtree(edit definitions: [Value?], tree: Graph, top: u32, value: Value) {
-  var stack: List<u32> = [top]
-  while stack.pop() is some(node) {
-    definitions[node] = value
-    stack.extend(tree.successors(node))
-  }
 }
 
 fn Nodes.number(edit lookup: Lookup, first_merge: Size, dominance: Dominance) -> Nodes {
