@@ -3,7 +3,7 @@
 
 part of ssa
 
-// A bug in this package. No description should cause one.
+// A bug in the builder. No description should cause one.
 type Flaw =
   | needless_merge(Value)
   | replaced_statement(Value)
@@ -26,7 +26,10 @@ fn Built.audit<V: Key + Copy + Owned, I: Instruction>(
   }
 
   for block in @function.blocks {
-    for merge in block.merges { check_is_needed(merge) }
+    for merge in block.merges {
+      if not has_two_values(merge) { fail :needless_merge(merge.value) }
+    }
+
     for statement in block.statements {
       if @resolve(statement.value) != statement.value { fail :replaced_statement(statement.value) }
     }
@@ -54,17 +57,4 @@ fn Built.audit<V: Key + Copy + Owned, I: Instruction>(
   if reports.is_empty() != @function.initial_values.is_empty() { fail :wrong_initial_values }
   reports.sort_by_int(each => each.value.index)
   reports
-}
-
-fn check_is_needed<V: Owned>(merge: Merge<V>) fails Flaw {
-  claim if succeeds { joins_two_values(merge) }
-
-  var first: Value? = none
-  for _, input in merge.inputs {
-    if input == merge.value { continue }
-    if first is some(other) and other != input { return }
-    first = input
-  }
-
-  fail :needless_merge(merge.value)
 }

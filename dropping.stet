@@ -74,20 +74,20 @@ fn Function.cut(edit self, dropped: Set<Jump>) -> Tables fails Violation {
     block.successors = kept_successors(Block { index: u32(index) }, block.successors, dropped)
   }
 
-  dominance = Dominance.of(@predecessors())
-  for index, edit block in @blocks {
-    invariant @is_cut_from(old self, dropped, dominance)
-
-    if not dominance.is_reachable(Block { index: u32(index) }) { block = BasicBlock {} }
-  }
-
+  // These still have the jumps from the blocks that are about to be emptied.
   predecessors = @predecessors()
+  dominance = Dominance.of(predecessors)
   for index, edit block in @blocks {
     invariant @is_cut_from(old self, dropped, dominance)
 
-    keep_inputs_for(edit block.merges, predecessors[index])
+    if dominance.is_reachable(Block { index: u32(index) }) {
+      keep_live_inputs(edit block.merges, predecessors[index], dominance)
+    } else {
+      block = BasicBlock {}
+    }
   }
 
+  // The verifier finds the predecessors afresh, so that it checks the inputs against the result.
   @verified_tables(dominance)
 }
 
@@ -102,18 +102,23 @@ fn kept_successors(source: Block, successors: [Block], dropped: Set<Jump>) -> Li
   kept
 }
 
-fn keep_inputs_for<V: Owned>(edit merges: [Merge<V>], predecessors: [Block]) {
+// Keeps just the inputs for the predecessors that can be reached.
+fn keep_live_inputs<V: Owned>(
+  edit merges: [Merge<V>],
+  predecessors: [Block],
+  dominance: Dominance,
+) {
   claim only_lose_inputs(merges, old merges)
 
   if merges.is_empty() { return }
 
-  sources = Set.of(predecessors)
+  sources = Set.of(predecessors.filter(source => dominance.is_reachable(source)))
   for edit merge in merges { merge.inputs.retain((source, _) => sources.has(source)) }
 }
 
 // Returns the value that took the place of each.
 fn Function.remove_needless_merges(edit self, tables: Tables) -> Map<Value, Value>
-    fails Flaw | Violation {
+    fails DroppingFlaw | Violation {
   proved require @has_tables(tables)
   claim if succeeds { @is_valid() and @has_no_merge_of_one_value() }
   claim if succeeds { @is_simplified_from(old self, result, tables.scopes) }
@@ -123,32 +128,8 @@ fn Function.remove_needless_merges(edit self, tables: Tables) -> Map<Value, Valu
   for edit block in @blocks { replace_merges(edit block, replacements) }
 
   _ = @verified_tables(tables.scopes.dominance)
-  for block in @blocks {
-    for merge in block.merges { check_is_needed(merge) }
-  }
-
+  @check_merges_left()
   replacements
-}
-
-// All of a merge's inputs have to come to its replacement. That has to be defined in an earlier
-// block, or a loop could define it again between the merge and a use.
-fn Function.check_replacement(self, merge: Value, replacements: Map<Value, Value>, scopes: Scopes)
-    fails Flaw {
-  claim if succeeds { @may_replace(merge, replacements, scopes) }
-
-  some(:merge(home, at)) = scopes.definitions[merge.index] else fail :replaced_statement(merge)
-  value = replaced(replacements, merge)
-  for _, input in @blocks[home.index].merges[at].inputs {
-    if replaced(replacements, input) != value { fail :wrong_value(home, value) }
-  }
-
-  is_earlier = match scopes.definitions[value.index] {
-    none => false
-    some(:initial(_)) => true
-    some(:merge(other, _)) | some(:statement(other, _)) => scopes.dominance.precedes(other, home)
-  }
-
-  if not is_earlier { fail :wrong_value(home, value) }
 }
 
 fn replace_merges<V: Owned, I: Instruction>(

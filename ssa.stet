@@ -4,7 +4,7 @@ pub module
 
 part assembly, audit, builder, promises, reporting, tracing, validity, verifier
 part annotations, conversion, conversion_promises, layout, plan_audit, planning, rewriting, slots
-part dropping, dropping_promises
+part dropping, dropping_audit, dropping_promises
 part proofs/builder_lemmas, proofs/reporting_lemmas, proofs/tracing_lemmas, proofs/verifier_lemmas
 part proofs/conversion_lemmas, proofs/dropping_lemmas
 

@@ -177,8 +177,8 @@ fn check_replacement(function: Function<Text, Op>, merge: Value, value: Value) {
 
 test "the check finds a replacement for a statement, or for a merge that takes in another value" {
   var function = counting_loop()
-  expect check_replacement(function, v(3), v(1)) fails :replaced_statement(v(3))
-  expect check_replacement(function, v(2), v(1)) fails :wrong_value(b(1), v(1))
+  expect check_replacement(function, v(3), v(1)) fails :not_a_merge(v(3))
+  expect check_replacement(function, v(2), v(1)) fails :takes_another_value(v(2))
 
   function.blocks[1].merges[0].inputs[b(2)] = v(2)
   check_replacement(function, v(2), v(1))
@@ -189,5 +189,13 @@ test "the check finds a replacement that a loop defines again after the merge" {
   scopes = function.verified_tables().scopes
   function.blocks[1].merges[0].inputs[entry] = v(3)
   replacements = Map.of_pairs([(v(2), v(3))])
-  expect function.check_replacement(v(2), replacements, scopes) fails :wrong_value(b(1), v(3))
+  expect function.check_replacement(v(2), replacements, scopes) fails :replacement_not_earlier(v(2))
+}
+
+test "the check finds a merge of one value that was left in" {
+  var function = counting_loop()
+  function.check_merges_left()
+
+  function.blocks[1].merges[0].inputs[b(2)] = each(v(1), v(2))
+  expect function.check_merges_left() fails :needless_merge_left(v(2))
 }

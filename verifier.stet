@@ -220,3 +220,18 @@ fn Scopes.check_use(self, use: Use, block: Block, done: Int) fails Violation {
 
   if not is_dominated { fail :not_dominated(use) }
 }
+
+// Whether a merge has two different inputs apart from itself. A valid function's needn't, but the
+// audits of building and of dropping jumps both ask for that too.
+fn has_two_values<V: Owned>(merge: Merge<V>) -> Bool {
+  claim if result { joins_two_values(merge) }
+
+  var first: Value? = none
+  for _, input in merge.inputs {
+    if input == merge.value { continue }
+    if first is some(other) and other != input { return true }
+    first = input
+  }
+
+  false
+}
