@@ -4,7 +4,7 @@ import ./tests/helpers { Op, assign, b, connect, v, with_blocks }
 // x = v0; loop { if … { x = v1 }; v2 = x }. The loop's header is b1, its arm is b2 and its join is
 // b3.
 fn described() -> Builder<Text, Op> {
-  var builder = with_blocks(4)
+  var builder = with_blocks<Op>(4)
   _ = assign(edit builder, entry, "x")
   _ = assign(edit builder, b(2), "x")
   _ = builder.read(b(3), "x")
@@ -41,7 +41,7 @@ test "the builder's audit finds a read that's given an older value, or none" {
 }
 
 test "the builder's audit finds a read that's given a value from the last pass of a loop" {
-  var builder = with_blocks(2)
+  var builder = with_blocks<Op>(2)
   _ = assign(edit builder, entry, "x")
   x = builder.read(b(1), "x")
   next = assign(edit builder, b(1), "x")
@@ -55,7 +55,7 @@ test "the builder's audit finds a read that's given a value from the last pass o
 }
 
 test "the builder's audit finds a read that's given another variable's initial value" {
-  var builder = with_blocks(1)
+  var builder = with_blocks<Op>(1)
   (x, y) = (builder.read(entry, "x"), builder.read(entry, "y"))
   var built = builder.finish_allowing_uninitialised()
   wrong = try built.resolve(y)

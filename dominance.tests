@@ -1,3 +1,5 @@
+import ./tests/helpers { b }
+
 // Whether some path leads from the entry to `goal` without touching `avoided`.
 fn can_reach(predecessors: [List<Block>], goal: Int, avoided: Int?) -> Bool {
   var reached = Set<Int>()
@@ -14,26 +16,24 @@ fn can_reach(predecessors: [List<Block>], goal: Int, avoided: Int?) -> Bool {
   reached.has(goal)
 }
 
-fn block(index: Int) -> Block { Block { index: u32(index) } }
-
 type Node = Int where 0 <= it < 7
 
 test "a block dominates those that can't be reached without it" (jumps: List<(Node, Node)>) {
   var predecessors = List.filled(7, List<Block>())
-  for (source, target) in jumps { predecessors[target].push(block(source)) }
+  for (source, target) in jumps { predecessors[target].push(b(source)) }
 
   dominance = Dominance.of(predecessors)
   for later in 0..7 {
-    expect dominance.is_reachable(block(later)) == can_reach(predecessors, later, none)
+    expect dominance.is_reachable(b(later)) == can_reach(predecessors, later, none)
     for earlier in 0..7 {
-      expect dominance.dominates(block(earlier), block(later))
+      expect dominance.dominates(b(earlier), b(later))
         == not can_reach(predecessors, later, earlier)
     }
   }
 }
 
 test "a wrong tree isn't believed" {
-  diamond: List<List<Block>> = [[], [block(0)], [block(0)], [block(1), block(2)]]
+  diamond: List<List<Block>> = [[], [b(0)], [b(0)], [b(1), b(2)]]
   right = Tree { positions: [0, 1, 2, 3], blocks: [0, 1, 2, 3], parents: [0, 0, 0, 0] }
   expect confirm(right, diamond) is not none
 

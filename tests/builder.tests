@@ -1,10 +1,10 @@
 import sim
-import ssa { BasicBlock, Builder, Instruction, OutOfScope, TooLate, Value, entry }
+import ssa { BasicBlock, OutOfScope, TooLate, Value, entry }
 import tasks
 import ./helpers { Op, assign, b, built_example, connect, merge_count, statement, v, with_blocks }
 
 test "a read gives the latest write before it" {
-  var builder = with_blocks(1)
+  var builder = with_blocks<Op>(1)
   first = assign(edit builder, entry, "x")
   early = builder.read(entry, "x")
   second = assign(edit builder, entry, "x")
@@ -15,7 +15,7 @@ test "a read gives the latest write before it" {
 }
 
 test "a loop merges the variable that it changes, and no other" {
-  var builder = with_blocks(4)
+  var builder = with_blocks<Op>(4)
   _ = assign(edit builder, entry, "i")
   _ = assign(edit builder, entry, "step")
   connect(edit builder, [(0, 1), (1, 2), (1, 3)])
@@ -42,7 +42,7 @@ test "a loop merges the variable that it changes, and no other" {
 }
 
 test "an operand of the result resolves to itself, even if it's a merge or an initial value" {
-  var builder = with_blocks(3)
+  var builder = with_blocks<Op>(3)
   _ = assign(edit builder, b(1), "x")
   connect(edit builder, [(0, 1), (0, 2), (1, 2)])
   _ = builder.append(b(2), Op { arguments: [builder.read(b(2), each("x", "never written"))] })
@@ -52,11 +52,11 @@ test "an operand of the result resolves to itself, even if it's a merge or an in
 }
 
 test "a read still resolves after the function is replaced, but an unknown value doesn't" {
-  var builder = with_blocks(1)
+  var builder = with_blocks<Op>(1)
   value = assign(edit builder, entry, "x")
   x = builder.read(entry, "x")
   var built = builder.finish()
-  built.function = with_blocks(1).finish().function
+  built.function = with_blocks<Op>(1).finish().function
   expect built.resolve(x) == value
 
   unknown = Value { index: x.index + 1 }
@@ -72,7 +72,7 @@ test "a statement that's given a read's number is accepted, but resolves as the 
 }
 
 test "two ways into one loop leave no group of merges" {
-  var builder = with_blocks(3)
+  var builder = with_blocks<Op>(3)
   value = assign(edit builder, entry, "x")
   connect(edit builder, [(0, 1), (0, 2), (1, 2), (2, 1)])
   x = builder.read(b(2), "x")
@@ -82,7 +82,7 @@ test "two ways into one loop leave no group of merges" {
 
 test "a loop that swaps two variables needs merges only if they differ" {
   are_equal = each(true, false)
-  var builder = with_blocks(2)
+  var builder = with_blocks<Op>(2)
   value = assign(edit builder, entry, "x")
   if are_equal { builder.write(entry, "y", value) } else { _ = assign(edit builder, entry, "y") }
   (x, y) = (builder.read(b(1), "x"), builder.read(b(1), "y"))
@@ -93,7 +93,7 @@ test "a loop that swaps two variables needs merges only if they differ" {
 }
 
 test "an unreachable block is emptied, and causes no merge" {
-  var builder = with_blocks(3)
+  var builder = with_blocks<Op>(3)
   live = assign(edit builder, entry, "x")
   dead = assign(edit builder, b(1), "x")
   connect(edit builder, [(0, 2), (1, 2), (1, 1)])
@@ -105,13 +105,13 @@ test "an unreachable block is emptied, and causes no merge" {
 }
 
 test "successors keep their order and their repeats" {
-  var builder = with_blocks(3)
+  var builder = with_blocks<Op>(3)
   connect(edit builder, [(0, 2), (0, 1), (0, 2)])
   expect builder.finish().function.blocks[0].successors == [b(2), b(1), b(2)]
 }
 
 test "a jump to a sealed block is refused, and the entry is always sealed" {
-  var builder = with_blocks(3)
+  var builder = with_blocks<Op>(3)
   builder.seal(b(1))
   builder.seal(b(1))
   expect builder.jump(b(2), b(1)) fails :jump_to_sealed(b(1))
@@ -120,7 +120,7 @@ test "a jump to a sealed block is refused, and the entry is always sealed" {
 }
 
 test "a write after a jump is refused, but an instruction isn't" {
-  var builder = with_blocks(2)
+  var builder = with_blocks<Op>(2)
   first = assign(edit builder, entry, "x")
   builder.jump(entry, b(1))
   second = builder.append(entry, Op { arguments: [builder.read(entry, "x")] })
@@ -131,7 +131,7 @@ test "a write after a jump is refused, but an instruction isn't" {
 
 test "a value can be used directly in a block that its own block dominates" {
   (home, user) = each((1, 2), (2, 1))
-  var builder = with_blocks(3)
+  var builder = with_blocks<Op>(3)
   value = builder.append(b(home), Op {})
   _ = builder.append(b(user), Op { arguments: [value] })
   connect(edit builder, [(0, home), (home, user)])
@@ -139,7 +139,7 @@ test "a value can be used directly in a block that its own block dominates" {
 }
 
 test "a value from one arm of a branch can't be used after the join" {
-  var builder = with_blocks(3)
+  var builder = with_blocks<Op>(3)
   _ = assign(edit builder, entry, "x")
   value = if each(true, false) { builder.append(b(1), Op {}) } else { builder.read(b(1), "x") }
   if each(true, false) {
@@ -153,7 +153,7 @@ test "a value from one arm of a branch can't be used after the join" {
 }
 
 test "a value from an unreachable block can't be used in a reachable one" {
-  var builder = with_blocks(2)
+  var builder = with_blocks<Op>(2)
   value = builder.append(b(1), Op {})
   builder.write(entry, "x", value)
   _ = builder.read(entry, "x")
@@ -161,7 +161,7 @@ test "a value from an unreachable block can't be used in a reachable one" {
 }
 
 test "a read can't be its own definition" {
-  var builder = with_blocks(2)
+  var builder = with_blocks<Op>(2)
   value = builder.read(b(1), "x")
   builder.write(entry, "x", value)
   builder.jump(entry, b(1))
@@ -174,7 +174,7 @@ fn failure_text(call: fn() fails TooLate) -> Text? {
 }
 
 test "each refusal says what's wrong, and a use that's out of scope is named before a read" {
-  var builder = with_blocks(3)
+  var builder = with_blocks<Op>(3)
   connect(edit builder, [(0, 1), (0, 2)])
   value = builder.append(b(1), Op {})
   builder.jump(b(1), b(2))
@@ -191,22 +191,4 @@ test "each refusal says what's wrong, and a use that's out of scope is named bef
   expect builder.finish() fails OutOfScope { value, block: b(2) }
   expect "{OutOfScope { value, block: b(2) }}"
     == "v0 is used in b2, but not every path there makes it"
-}
-
-data Forgetful { operand: Value? }
-
-Forgetful is Instruction {
-  fn operands(self) -> List<Value> {
-    if @operand is some(value) { [value] } else { [] }
-  }
-
-  fn rewrite_operands(edit self, _replacement: pure fn(Value) -> Value) {}
-}
-
-test "an operand that the user's function doesn't rewrite is caught" {
-  var builder = Builder<Int, Forgetful>.new()
-  builder.write(entry, 7, builder.append(entry, Forgetful { operand: none }))
-  operand = builder.read(entry, 7)
-  user = builder.append(entry, Forgetful { operand })
-  expect builder.finish() fails ssa.Violation.undefined(ssa.Use { user, operand })
 }

@@ -1,7 +1,7 @@
 // The conversion to slots, on small programs that can be run.
 import ssa { Block, Builder, Function, Instruction, SlotFunction, Use, Value, entry }
-import ./helpers { Ticket, b, counting_loop, statement, v }
-import ./scripts { Op, Script, arm_and_join, copies, end, print, run, script_of, set }
+import ./helpers { Ticket, b, counting_loop, statement, v, with_blocks }
+import ./scripts { Op, Script, arm_and_join, copies, end, print, run, set }
 
 test "a merge shares one slot with both of its inputs" {
   function = arm_and_join()
@@ -13,7 +13,7 @@ test "a merge shares one slot with both of its inputs" {
 }
 
 test "a loop that doubles a number needs no copies" {
-  var script = script_of(4)
+  var script = with_blocks<Op>(4)
   set(edit script, 0, "limit", :constant(100))
   set(edit script, 0, "n", :constant(1))
   end(edit script, 0, [1])
@@ -30,7 +30,7 @@ test "a loop that doubles a number needs no copies" {
 
 // a = 1; b = 2; while … { t = a; a = b; b = t }
 fn swapping_loop() -> Script {
-  var script = script_of(4)
+  var script = with_blocks<Op>(4)
   set(edit script, 0, "a", :constant(1))
   set(edit script, 0, "b", :constant(2))
   end(edit script, 0, [1])
@@ -58,7 +58,7 @@ test "a swap takes three copies, by way of the spare slot" {
 
 test "two swaps on one jump share the spare slot" {
   variables = ["a", "b", "c", "d"]
-  var script = script_of(4)
+  var script = with_blocks<Op>(4)
   for at, variable in variables { set(edit script, 0, variable, :constant(at)) }
   end(edit script, 0, [1])
   end(edit script, 1, [2, 3])
@@ -85,7 +85,7 @@ test "merges that only use each other get no slots or copies" {
 }
 
 test "a value that outlives its loop has the back jump's copy put in a new block" {
-  var script = script_of(3)
+  var script = with_blocks<Op>(3)
   set(edit script, 0, "i", :constant(0))
   end(edit script, 0, [1])
   script.write(b(1), "old", script.read(b(1), "i"))
@@ -101,7 +101,7 @@ test "a value that outlives its loop has the back jump's copy put in a new block
 }
 
 test "an instruction that stands for a jump gets its operand before the copies change it" {
-  var script = script_of(3)
+  var script = with_blocks<Op>(3)
   set(edit script, 0, "x", :constant(1))
   set(edit script, 0, "y", :constant(5))
   end(edit script, 0, [1, 2], :choice)
@@ -117,7 +117,7 @@ test "an instruction that stands for a jump gets its operand before the copies c
 }
 
 test "repeated jumps share one new block" {
-  var script = script_of(3)
+  var script = with_blocks<Op>(3)
   set(edit script, 0, "x", :constant(1))
   script.write(entry, "y", script.read(entry, "x"))
   end(edit script, 0, [2, 1, 2], :choice)
@@ -132,7 +132,7 @@ test "repeated jumps share one new block" {
 }
 
 test "a register that's reused for two jobs becomes two slots" {
-  var script = script_of(3)
+  var script = with_blocks<Op>(3)
   end(edit script, 0, [1, 2], :choice)
   set(edit script, 1, "r0", :add(script.read(b(1), "r0"), script.read(b(1), "r1")))
   end(edit script, 1, [2])

@@ -5,7 +5,7 @@ import ./helpers { Op, assign, b, connect, v, with_blocks }
 
 // a = 1; b = a; then b = 2, or a = 3 and b = 4, or neither; print a; print b. Nothing jumps to b4.
 fn three_ways(has_dead_read: Bool) -> Function<Text, Op> {
-  var builder = with_blocks(5)
+  var builder = with_blocks<Op>(5)
   if has_dead_read { _ = builder.read(b(4), "b") }
   _ = assign(edit builder, entry, "a")
   builder.write(entry, "b", builder.read(entry, "a"))
@@ -31,7 +31,7 @@ test "a read in dead code adds no slot or copy" {
 }
 
 test "a read or a write in dead code doesn't swap the initial values" {
-  var builder = with_blocks(2)
+  var builder = with_blocks<Op>(2)
   _ = if each(true, false) { builder.read(b(1), "b") } else { assign(edit builder, b(1), "b") }
   for variable in ["a", "b"] {
     _ = builder.append(entry, Op { arguments: [builder.read(entry, variable)] })

@@ -1,7 +1,7 @@
 // Dropping jumps, from small programs.
 import ssa { BasicBlock, Builder, Function, Jump, NoSuchJump, Use, Violation, entry }
-import ./helpers { Ticket, b, counting_loop, merge, merge_count, statement, v }
-import ./scripts { Op, arm_and_join, copies, end, print, run, script_of, set }
+import ./helpers { Ticket, b, counting_loop, merge, merge_count, statement, v, with_blocks }
+import ./scripts { Op, arm_and_join, copies, end, print, run, set }
 
 fn jump(source: Int, position: Int) -> Jump { Jump { source: b(source), position } }
 
@@ -13,7 +13,7 @@ fn inputs_in(function: Function<Text, Op>, block: Int) -> List<(Int, Int)> {
 
 // b1, b2 and b3 set x to 1, 2 and 3, which are v1, v2 and v3. Then b4 prints it.
 fn three_arms() -> Function<Text, Op> {
-  var script = script_of(5)
+  var script = with_blocks<Op>(5)
   end(edit script, 0, [1, 2, 3], :choice)
   for arm in 1..=3 {
     set(edit script, arm, "x", :constant(arm))
@@ -34,7 +34,7 @@ test "an arm whose jump is dropped is left empty, and the merge loses its input"
 }
 
 test "a merge keeps its input while a repeat of the jump is left" {
-  var script = script_of(3)
+  var script = with_blocks<Op>(3)
   set(edit script, 0, "x", :constant(1))
   end(edit script, 0, [2, 1, 2])
   set(edit script, 1, "x", :constant(2))
@@ -48,7 +48,7 @@ test "a merge keeps its input while a repeat of the jump is left" {
 }
 
 test "positions are as they stood before the call, and a jump that's listed twice goes once" {
-  var script = script_of(4)
+  var script = with_blocks<Op>(4)
   set(edit script, 0, "x", :constant(0))
   end(edit script, 0, [3, 1, 3, 2])
   for arm in 1..=2 {
@@ -67,7 +67,7 @@ test "positions are as they stood before the call, and a jump that's listed twic
 
 // n = 1; while true { n = n + n }; print n. The header is b1, the body b2 and the exit b3.
 fn doubling_loop() -> Function<Text, Op> {
-  var script = script_of(4)
+  var script = with_blocks<Op>(4)
   set(edit script, 0, "n", :constant(1))
   end(edit script, 0, [1])
   end(edit script, 1, [2, 3], :branch(script.append(b(1), :constant(1))))
@@ -111,7 +111,7 @@ test "a loop that's cut off is left empty, though its blocks jump to each other"
 }
 
 test "merges that are left passing one value round a loop with two ways in are removed" {
-  var script = script_of(4)
+  var script = with_blocks<Op>(4)
   set(edit script, 0, "x", :constant(1))
   set(edit script, 3, "x", :constant(2))
   print(edit script, 2, "x")
@@ -127,7 +127,7 @@ test "merges that are left passing one value round a loop with two ways in are r
 }
 
 test "an initial value stays when nothing is left to use it" {
-  var script = script_of(3)
+  var script = with_blocks<Op>(3)
   end(edit script, 0, [1, 2])
   set(edit script, 1, "x", :constant(1))
   end(edit script, 1, [2])
@@ -141,7 +141,7 @@ test "an initial value stays when nothing is left to use it" {
 }
 
 test "initial values keep their order when the first read is dropped" {
-  var script = script_of(3)
+  var script = with_blocks<Op>(3)
   end(edit script, 0, [1, 2])
   print(edit script, 1, "b")
   end(edit script, 1, [2])
@@ -154,7 +154,7 @@ test "initial values keep their order when the first read is dropped" {
 }
 
 test "each call returns just its own replacements, and what was built doesn't follow them" {
-  var script = script_of(5)
+  var script = with_blocks<Op>(5)
   set(edit script, 0, "x", :constant(1))
   end(edit script, 0, [1, 2])
   set(edit script, 1, "x", :constant(2))
@@ -200,7 +200,7 @@ test "a block or a position that's out of range names no jump" {
 
 // x = 1; if … { x = 2 }; print x. Nothing jumps to b3, which is described with two jumps.
 fn with_dead_branch() -> Function<Text, Op> {
-  var script = script_of(6)
+  var script = with_blocks<Op>(6)
   set(edit script, 0, "x", :constant(1))
   end(edit script, 0, [1, 2])
   set(edit script, 1, "x", :constant(2))

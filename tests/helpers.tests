@@ -69,20 +69,20 @@ pub fn assign(edit builder: Builder<Text, Op>, block: Block, variable: Str) -> V
 }
 
 // Returns a builder that has this many blocks, counting the entry.
-pub fn with_blocks(count: Int) -> Builder<Text, Op> {
-  var builder = Builder<Text, Op>.new()
+pub fn with_blocks<I: Instruction>(count: Int) -> Builder<Text, I> {
+  var builder = Builder<Text, I>.new()
   for _ in 1..count { _ = builder.add_block() }
   builder
 }
 
-pub fn connect(edit builder: Builder<Text, Op>, jumps: [(Int, Int)]) {
+pub fn connect<I: Instruction>(edit builder: Builder<Text, I>, jumps: [(Int, Int)]) {
   for (source, target) in jumps { builder.jump(b(source), b(target)) }
 }
 
 // v0 is written to x in the entry, and v1 in the arm b1. Their join b2 reads x as v2, uses it in
 // v3, and has the merge v4.
 pub fn built_example() -> Built<Text, Op> {
-  var builder = with_blocks(3)
+  var builder = with_blocks<Op>(3)
   for block in [entry, b(1)] { _ = assign(edit builder, block, "x") }
   connect(edit builder, [(0, 1), (0, 2), (1, 2)])
   _ = builder.append(b(2), Op { arguments: [builder.read(b(2), "x")] })

@@ -1,10 +1,10 @@
-// Converting instructions whose `rewrite_operands` may not do as it should.
+// Finishing and converting instructions whose `rewrite_operands` may not do as it should.
 import random { Rng }
 import sim
 import ssa { BasicBlock, Builder, Function, Instruction, Statement, Value, WrongOperands, entry }
 import tasks
 import ./drawn_functions { random_valid_function }
-import ./helpers { b, v }
+import ./helpers { b, connect, v, with_blocks }
 
 // The first three are harmless.
 type Habit =
@@ -42,16 +42,20 @@ Op is Instruction {
   }
 }
 
+test "finishing catches a read that an instruction doesn't rewrite" {
+  var builder = Builder<Int, Op>.new()
+  builder.write(entry, 7, builder.append(entry, Op {}))
+  operand = builder.read(entry, 7)
+  user = builder.append(entry, Op { arguments: [operand], habit: :forgets_all })
+  expect builder.finish() fails ssa.Violation.undefined(ssa.Use { user, operand })
+}
+
 // x = 1; if … { x = 2 }; print x. The join is b2.
 fn arm_and_join() -> Builder<Text, Op> {
-  var builder = Builder<Text, Op>.new()
-  (arm, join) = (builder.add_block(), builder.add_block())
-  for block in [entry, arm] { builder.write(block, "x", builder.append(block, Op {})) }
-  for (source, target) in [(entry, arm), (entry, join), (arm, join)] {
-    builder.jump(source, target)
-  }
-
-  _ = builder.append(join, Op { arguments: [builder.read(join, "x")] })
+  var builder = with_blocks<Op>(3)
+  for block in [entry, b(1)] { builder.write(block, "x", builder.append(block, Op {})) }
+  connect(edit builder, [(0, 1), (0, 2), (1, 2)])
+  _ = builder.append(b(2), Op { arguments: [builder.read(b(2), "x")] })
   builder
 }
 

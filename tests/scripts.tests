@@ -1,6 +1,6 @@
 // Short ways to write a small script, and to run it once it's converted to slots.
 import ssa { Builder, Function, Instruction, SlotFunction, Value, entry }
-import ./helpers { b }
+import ./helpers { b, with_blocks }
 
 // A branch goes to its block's first successor if its value isn't 0. A choice takes its successor
 // from the choices that the run was given. A leave stands for its block's only jump, and prints
@@ -73,12 +73,6 @@ pub fn copies(function: SlotFunction<Text, Op>) -> List<Int> {
   function.blocks.map(block => block.steps.count(step => step is :copy(_)))
 }
 
-pub fn script_of(block_count: Int) -> Script {
-  var script = Script.new()
-  for _ in 1..block_count { _ = script.add_block() }
-  script
-}
-
 pub fn set(edit script: Script, block: Int, variable: Str, op: Op) {
   script.write(b(block), variable, script.append(b(block), op))
 }
@@ -94,7 +88,7 @@ pub fn end(edit script: Script, block: Int, targets: [Int], op: Op? = none) {
 
 // x = 1; if … { x = 2 }; print x. The constants are v0 and v2.
 pub fn arm_and_join() -> Function<Text, Op> {
-  var script = script_of(3)
+  var script = with_blocks<Op>(3)
   set(edit script, 0, "x", :constant(1))
   end(edit script, 0, [1, 2], :choice)
   set(edit script, 1, "x", :constant(2))

@@ -2,7 +2,7 @@ import ssa { InitialValue, Read, Uninitialised, entry }
 import ./helpers { Op, assign, b, connect, with_blocks }
 
 test "finish fails with every read that a path leaves uninitialised" {
-  var builder = with_blocks(3)
+  var builder = with_blocks<Op>(3)
   _ = assign(edit builder, b(1), "x")
   connect(edit builder, [(0, 1), (0, 2), (1, 2)])
   _ = builder.read(b(1), "x")
@@ -16,7 +16,7 @@ test "finish fails with every read that a path leaves uninitialised" {
 }
 
 test "an allowed read takes the initial value along the path that doesn't write" {
-  var builder = with_blocks(3)
+  var builder = with_blocks<Op>(3)
   _ = assign(edit builder, b(1), "x")
   connect(edit builder, [(0, 1), (0, 2), (1, 2)])
   value = builder.read(b(2), "x")
@@ -38,7 +38,7 @@ test "an allowed read takes the initial value along the path that doesn't write"
 }
 
 test "a write later in a loop doesn't initialise the first pass" {
-  var builder = with_blocks(2)
+  var builder = with_blocks<Op>(2)
   value = builder.read(b(1), "x")
   _ = assign(edit builder, b(1), "x")
   connect(edit builder, [(0, 1), (1, 1)])
@@ -48,7 +48,7 @@ test "a write later in a loop doesn't initialise the first pass" {
 }
 
 test "a copy of an uninitialised value isn't reported again" {
-  var builder = with_blocks(1)
+  var builder = with_blocks<Op>(1)
   x = builder.read(entry, "x")
   builder.write(entry, "y", x)
   y = builder.read(entry, "y")
@@ -59,7 +59,7 @@ test "a copy of an uninitialised value isn't reported again" {
 }
 
 test "unreachable code causes no report" {
-  var builder = with_blocks(3)
+  var builder = with_blocks<Op>(3)
   value = assign(edit builder, entry, "x")
   connect(edit builder, [(0, 2), (1, 2)])
   _ = builder.read(b(1), "never written")
