@@ -2,7 +2,7 @@
 import random { Rng }
 import ssa { Block, Function, Slot, SlotFunction, SlotStep, Value, entry }
 import ./drawn_functions { random_valid_function }
-import ./helpers { Op, b, v }
+import ./helpers { Op, b, reachable_blocks, v }
 import ./programs { random_program }
 
 data Conversion<V: Owned> { before: Function<V, Op>, after: SlotFunction<V, Op> }
@@ -51,23 +51,13 @@ fn Conversion.steps_along(self, source: Block, choice: Int?) -> List<SlotStep<Op
   block.steps + if next.index < @before.blocks.size { [] } else { @after.blocks[next.index].steps }
 }
 
-fn Conversion.reachable(self) -> List<Block> {
-  var found: List<Block> = [entry], done = 0
-  while found.get(done) is some(block) {
-    for next in @before.blocks[block.index].successors { found.push_unique(next) }
-    done += 1
-  }
-
-  found.sorted()
-}
-
 // A merge, and the input that it takes on a jump that can run.
 data Link { source: Block, target: Block, merge: Value, input: Value }
 
 // The links of the merges that have to be kept.
 fn Conversion.links(self) -> List<Link> {
   var links = List<Link>(), used = Set<Value>()
-  for source in @reachable() {
+  for source in reachable_blocks(@before) {
     block = @before.blocks[source.index]
     for statement in block.statements { used.extend(statement.instruction.arguments) }
     for target in Set.of(block.successors) {
@@ -87,7 +77,7 @@ fn Conversion.links(self) -> List<Link> {
 fn Conversion.expect_just_the_needed_slots<V: Owned + Equal + Copy>(self) {
   var expected = Set.of(@links().map(link => link.merge))
   expected.extend(@before.initial_values.map(initial => initial.value))
-  for block in @reachable() {
+  for block in reachable_blocks(@before) {
     expected.extend(@before.blocks[block.index].statements.map(statement => statement.value))
   }
 
@@ -215,7 +205,7 @@ fn Conversion.expect_layout(self) {
   var block_count = @before.blocks.size
   for index, before in @before.blocks {
     after = @after.blocks[index]
-    if not @reachable().has(b(index)) {
+    if not reachable_blocks(@before).has(b(index)) {
       expect after.steps.is_empty() and after.successors.is_empty()
       continue
     }
@@ -250,7 +240,7 @@ fn Conversion.expect_layout(self) {
 
 // Taking out the code that can't run, and the order of a merge's inputs, make no difference.
 fn Conversion.expect_no_effect_of_dead_code<V: Owned + Equal + Copy>(self) {
-  reachable = @reachable()
+  reachable = reachable_blocks(@before)
   var function = @before
   for index, edit block in function.blocks {
     if not reachable.has(b(index)) { block = ssa.BasicBlock {} }

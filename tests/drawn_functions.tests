@@ -1,9 +1,8 @@
-// The proof shows that the verifier accepts nothing invalid. This shows that it refuses nothing
-// valid, including what an optimiser may leave and the builder never makes: merges of one input,
-// and merges and uses in unreachable blocks.
+// Draws small functions at random, with no builder. They have what an optimiser may leave and the
+// builder never makes: merges of one input, and merges and uses in unreachable blocks.
 import random { Rng }
 import ssa { BasicBlock, Function, InitialValue, Use }
-import ./helpers { Op, b, merge, statement, v }
+import ./helpers { Op, b, merge, reached, statement, v }
 
 // A point in a function. A block's merges are at step 0, and its statements follow from step 1.
 data Point { block: Int, step: Int }
@@ -30,16 +29,7 @@ fn random_sketch(edit rng: Rng) -> Sketch {
 
 // Whether some path comes to `goal` without entering `avoided`.
 fn Sketch.can_reach(self, goal: Int, avoided: Int? = none) -> Bool {
-  var found: List<Int> = [0], done = 0
-  while found.get(done) is some(block) {
-    if block != avoided {
-      for next in @successors[block] { found.push_unique(next) }
-    }
-
-    done += 1
-  }
-
-  found.has(goal)
+  reached(block => if block == avoided { [] } else { @successors[block] }).has(goal)
 }
 
 // Whether every path to a point has defined the value.
@@ -86,26 +76,19 @@ pub fn random_valid_function(edit rng: Rng) -> Function<Text, Op> {
   })
 }
 
-test "a drawn function is refused just for an operand that isn't ready" (seed: u64) {
-  var rng = random.new(seed)
-  for _ in 0..20 {
-    sketch = random_sketch(edit rng)
-    values = List.filled_by(sketch.points.size, value => value)
-    var mistake: Use? = none
-    function = sketch.function((user, point) => {
-      may_be_wrong = mistake is none and rng.chance(0.1)
-      choices = values.filter(value => may_be_wrong or sketch.is_ready(value, point))
-      operand = rng.choice(choices) else panic("the initial value is always ready")
-      if not sketch.is_ready(operand, point) {
-        mistake = Use { user: v(user), operand: v(operand) }
-      }
+// One operand may not be ready where it's used. If so, this returns that use too.
+pub fn random_doubtful_function(edit rng: Rng) -> (Function<Text, Op>, Use?) {
+  sketch = random_sketch(edit rng)
+  values = List.filled_by(sketch.points.size, value => value)
+  var mistake: Use? = none
+  function = sketch.function((user, point) => {
+    may_be_wrong = mistake is none and rng.chance(0.1)
+    choices = values.filter(value => may_be_wrong or sketch.is_ready(value, point))
+    operand = rng.choice(choices) else panic("the initial value is always ready")
+    if not sketch.is_ready(operand, point) { mistake = Use { user: v(user), operand: v(operand) } }
 
-      operand
-    })
+    operand
+  })
 
-    match mistake {
-      some(use) => expect function.verify() fails :not_dominated(use)
-      none => function.verify()
-    }
-  }
+  (function, mistake)
 }

@@ -1,10 +1,9 @@
 // Checks the dropping of jumps against a plain model, which shares no code with it, and against
 // building a program that never had those jumps.
-import graph
 import random { Rng }
 import ssa { BasicBlock, Block, Function, Jump, NoSuchJump, Value, entry }
 import ./drawn_functions { random_valid_function }
-import ./helpers { Op, b }
+import ./helpers { Op, b, reachable_blocks }
 import ./programs { random_program }
 
 // They're in any order, and may repeat.
@@ -32,18 +31,14 @@ data Model<V: Owned> { function: Function<V, Op>, replacements: Map<Value, Value
 fn Model.cut(edit self, jumps: [Jump]) {
   for index, edit block in @function.blocks { remove_listed(edit block.successors, index, jumps) }
 
-  var found: List<Block> = [entry], edges = List<(Block, Block)>(), done = 0
-  while found.get(done) is some(source) {
-    for target in @function.blocks[source.index].successors {
-      found.push_unique(target)
-      edges.push((source, target))
-    }
-
-    done += 1
+  reachable = reachable_blocks(@function)
+  var edges = List<(Block, Block)>()
+  for source in reachable {
+    for target in @function.blocks[source.index].successors { edges.push((source, target)) }
   }
 
   for index, edit block in @function.blocks {
-    if not found.has(b(index)) { block = BasicBlock {} }
+    if not reachable.has(b(index)) { block = BasicBlock {} }
     for edit merge in block.merges {
       merge.inputs = merge.inputs.filter((source, _) => edges.has((source, b(index))))
     }
@@ -156,7 +151,7 @@ test "just the first jump that's missing from live code or out of range is refus
       position: rng.below(5) - 1,
     })
 
-    reachable = graph.reachable([entry], block => function.blocks[block.index].successors)
+    reachable = reachable_blocks(function)
     live = jumps.filter(
       jump => jump.position < 0 or jump.source.index >= count or reachable.has(jump.source)
     )

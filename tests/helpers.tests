@@ -92,3 +92,21 @@ pub fn built_example() -> Built<Text, Op> {
 pub fn merge_count<V: Owned, I: Instruction>(function: Function<V, I>) -> Int {
   function.blocks.sum(block => block.merges.size)
 }
+
+// Lists the blocks that a path from the entry can come to, nearest first. The models use this, and
+// not the graph package, which the code that they check relies on.
+pub fn reached(successors_of: fn(Int) -> List<Int>) -> List<Int> {
+  var found: List<Int> = [0], done = 0
+  while found.get(done) is some(block) {
+    for next in successors_of(block) { found.push_unique(next) }
+    done += 1
+  }
+
+  found
+}
+
+// They're in the order of their numbers.
+pub fn reachable_blocks<V: Owned, I: Instruction>(function: Function<V, I>) -> List<Block> {
+  found = reached(index => function.blocks[index].successors.map(next => Int(next.index)))
+  found.sorted().map(b)
+}

@@ -1,7 +1,7 @@
 // Checks the rules in NOTES.md against plain models, which share no code with the package.
 import random { Rng }
 import ssa { Function, OutOfScope, Statement, Value }
-import ./helpers { Op, b, v }
+import ./helpers { Op, b, reached, v }
 import ./programs { Outcome, Piece, Place, Program, Sealing, Step, random_program }
 
 // A program and its SSA form, run side by side. Each computation gives a number that's never been
@@ -73,16 +73,7 @@ fn run_random_path(program: Program, outcome: Outcome, edit rng: Rng) {
 
 // Returns the blocks that a path can come to, if it only goes on from those that pass the test.
 fn entered(program: Program, can_leave: fn(Int) -> Bool) -> List<Int> {
-  var found: List<Int> = [0], done = 0
-  while found.get(done) is some(index) {
-    if can_leave(index) {
-      for next in program.blocks[index].successors { found.push_unique(next) }
-    }
-
-    done += 1
-  }
-
-  found
+  reached(index => if can_leave(index) { program.blocks[index].successors } else { [] })
 }
 
 // For each block, lists the other blocks that a path can come to without passing it.

@@ -1,4 +1,6 @@
+import random
 import ssa { BasicBlock, Function, Use }
+import ./drawn_functions { random_doubtful_function }
 import ./helpers { Op, b, built_example, counting_loop, merge, statement, v }
 
 fn use(user: Int, operand: Int) -> Use { Use { user: v(user), operand: v(operand) } }
@@ -176,6 +178,17 @@ test "a use is accepted exactly when no path avoids its definition" (
       } else {
         function.verify()
       }
+    }
+  }
+}
+
+test "a drawn function is refused just for an operand that isn't ready" (seed: u64) {
+  var rng = random.new(seed)
+  for _ in 0..20 {
+    (function, mistake) = random_doubtful_function(edit rng)
+    match mistake {
+      some(wrong) => expect function.verify() fails :not_dominated(wrong)
+      none => function.verify()
     }
   }
 }
