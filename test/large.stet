@@ -1,23 +1,13 @@
 // Builds and converts functions of several awkward shapes at a large size, and prints how long each
 // one takes. It fails on deep recursion or quadratic work. An argument sets the size.
-import ssa { Block, Builder, Instruction, Value, entry }
+import ssa { Block, entry }
 import tasks
+import ./describing { Script, block_after, set }
+import ./running { check_counts, chosen_size, run_within }
 
 // Each shape takes about 4us or less for each unit of its size. At the usual size, quadratic work
 // takes far longer than this limit, which leaves room for a much slower machine.
 const cpu_per_unit = 50us
-
-type Op = constant | add(Value, Value)
-
-Op is Instruction {
-  fn operands(self) -> List<Value> {
-    if self is :add(left, right) { [left, right] } else { [] }
-  }
-
-  fn rewrite_operands(edit self, replacement: pure fn(Value) -> Value) {
-    if self is :add(left, right) { self = :add(replacement(left), replacement(right)) }
-  }
-}
 
 type Shape =
   | chain
@@ -34,22 +24,15 @@ type Shape =
   | uninitialised_switch
 
 // Variable 0 is changed along the way. Variable 1 is only read, so it should need no merges.
-fn update(edit builder: Builder<Int, Op>, block: Block) {
-  sum = builder.append(block, :add(builder.read(block, 0), builder.read(block, 1)))
-  builder.write(block, 0, sum)
+fn update(edit script: Script, block: Block) {
+  set(edit script, block, 0, :add(script.read(block, 0), script.read(block, 1)))
 }
 
-fn block_after(edit builder: Builder<Int, Op>, sources: [Block]) -> Block {
-  block = builder.add_block()
-  for source in sources { builder.jump(source, block) }
-  block
-}
-
-fn sealed_chain(edit builder: Builder<Int, Op>, size: Size) -> List<Block> {
+fn sealed_chain(edit script: Script, size: Size) -> List<Block> {
   var blocks = List<Block>()
   for _ in 0..size {
-    block = block_after(edit builder, [blocks.last() else entry])
-    builder.seal(block)
+    block = block_after(edit script, [blocks.last() else entry])
+    script.seal(block)
     blocks.push(block)
   }
 
@@ -57,35 +40,35 @@ fn sealed_chain(edit builder: Builder<Int, Op>, size: Size) -> List<Block> {
 }
 
 // Describes a shape, and returns its last block and the number of merges that it needs.
-fn describe(edit builder: Builder<Int, Op>, shape: Shape, size: Size) -> (Block, Int) {
+fn describe(edit script: Script, shape: Shape, size: Size) -> (Block, Int) {
   var last = entry
   match shape {
     :chain => {
-      for _ in 0..size { last = block_after(edit builder, [last]) }
+      for _ in 0..size { last = block_after(edit script, [last]) }
       (last, 0)
     }
     // Each search has to stop at the answer that an earlier one left on its way.
     :chain_of_reads => {
-      for block in reverse sealed_chain(edit builder, size) { _ = builder.read(block, 1) }
+      for block in reverse sealed_chain(edit script, size) { _ = script.read(block, 1) }
       (entry, 0)
     }
     // Each block's merge is replaced by the one before it, which makes one long chain to follow.
     :chain_sealed_backward => {
       var blocks = List<Block>()
       for _ in 0..size {
-        last = block_after(edit builder, [last])
-        _ = builder.read(last, 1)
+        last = block_after(edit script, [last])
+        _ = script.read(last, 1)
         blocks.push(last)
       }
 
-      for block in reverse blocks { builder.seal(block) }
+      for block in reverse blocks { script.seal(block) }
       (last, 0)
     }
     :branches => {
       for _ in 0..size {
-        arm = block_after(edit builder, [last])
-        update(edit builder, arm)
-        last = block_after(edit builder, [last, arm])
+        arm = block_after(edit script, [last])
+        update(edit script, arm)
+        last = block_after(edit script, [last, arm])
       }
 
       (last, size)
@@ -93,121 +76,100 @@ fn describe(edit builder: Builder<Int, Op>, shape: Shape, size: Size) -> (Block,
     :nested_loops => {
       var headers = List<Block>()
       for _ in 0..size {
-        last = block_after(edit builder, [last])
+        last = block_after(edit script, [last])
         headers.push(last)
       }
 
-      update(edit builder, last)
+      update(edit script, last)
       for header in reverse headers {
-        last = block_after(edit builder, [last])
-        builder.jump(last, header)
+        last = block_after(edit script, [last])
+        script.jump(last, header)
       }
 
       (last, size)
     }
     :switch => {
-      arms = List.filled_by(size, _ => block_after(edit builder, [entry]))
-      for arm in arms { update(edit builder, arm) }
-      (block_after(edit builder, arms), 1)
+      arms = List.filled_by(size, _ => block_after(edit script, [entry]))
+      for arm in arms { update(edit script, arm) }
+      (block_after(edit script, arms), 1)
     }
     // Each rung jumps to both of its neighbours, and the entry jumps to every rung.
     :ladder => {
       for _ in 0..size {
-        rung = block_after(edit builder, [entry, last])
-        if last != entry { builder.jump(rung, last) }
+        rung = block_after(edit script, [entry, last])
+        if last != entry { script.jump(rung, last) }
         last = rung
       }
 
       (last, 0)
     }
     :copies => {
-      for _ in 0..size { builder.write(entry, 0, builder.read(entry, 0)) }
+      for _ in 0..size { script.write(entry, 0, script.read(entry, 0)) }
       (entry, 0)
     }
     :many_variables => {
-      arm = builder.add_block()
+      arm = script.add_block()
       for variable in 2..size + 2 {
-        for block in [entry, arm] {
-          builder.write(block, variable, builder.append(block, :constant))
-        }
+        for block in [entry, arm] { set(edit script, block, variable) }
       }
 
-      builder.jump(entry, arm)
-      last = block_after(edit builder, [entry, arm])
-      for variable in 2..size + 2 { _ = builder.read(last, variable) }
+      script.jump(entry, arm)
+      last = block_after(edit script, [entry, arm])
+      for variable in 2..size + 2 { _ = script.read(last, variable) }
       (last, size)
     }
     // Braun's method visits each block for each variable that's live there, so here it's the
     // product of the two that's in proportion to the size.
     :long_lived => {
       side = (size * 5).isqrt()
-      for variable in 0..side {
-        builder.write(entry, variable, builder.append(entry, :constant))
-      }
-
+      for variable in 0..side { set(edit script, entry, variable) }
       for _ in 0..side {
-        last = block_after(edit builder, [last, block_after(edit builder, [last])])
+        last = block_after(edit script, [last, block_after(edit script, [last])])
       }
 
-      for variable in 0..side { _ = builder.read(last, variable) }
+      for variable in 0..side { _ = script.read(last, variable) }
       (last, 0)
     }
     // Every read is reported, however far it is from the entry.
     :uninitialised_chain => {
-      for block in sealed_chain(edit builder, size) { _ = builder.read(block, 2) }
+      for block in sealed_chain(edit script, size) { _ = script.read(block, 2) }
       (entry, 0)
     }
     // Each arm reads a variable of its own, which shouldn't cost a visit to the other arms.
     :uninitialised_switch => {
-      for variable in 2..size + 2 {
-        _ = builder.read(block_after(edit builder, [entry]), variable)
-      }
+      for variable in 2..size + 2 { _ = script.read(block_after(edit script, [entry]), variable) }
 
       (entry, 0)
     }
   }
 }
 
-// Finishes a shape, checks its numbers of merges and reports, and returns its number of blocks once
-// it's converted to slots.
-fn build(shape: Shape, size: Size) -> Size {
-  var builder = Builder<Int, Op>.new()
-  for variable in 0..2 {
-    builder.write(entry, variable, builder.append(entry, :constant))
-  }
+data Counts { merges: Int, reports: Int }
 
-  (last, expected) = describe(edit builder, shape, size)
-  _ = builder.append(last, :add(builder.read(last, 0), builder.read(last, 1)))
+// Finishes a shape, checks its numbers of merges and reports, and converts it to slots.
+fn build(shape: Shape, size: Size) {
+  var script = Script.new()
+  for variable in 0..2 { set(edit script, entry, variable) }
 
-  built = builder.finish_allowing_uninitialised()
-  merges = built.function.blocks.sum(block => block.merges.size)
-  if merges != expected { fail WrongMergeCount { shape, expected, actual: merges } }
-
+  (last, merges) = describe(edit script, shape, size)
+  _ = script.append(last, :add(script.read(last, 0), script.read(last, 1)))
   reports = if shape is :uninitialised_chain | :uninitialised_switch { size } else { 0 }
-  if built.uninitialised_reads.size != reports {
-    fail WrongReportCount { shape, expected: reports, actual: built.uninitialised_reads.size }
-  }
 
-  built.function.into_slots().blocks.size
+  built = script.finish_allowing_uninitialised()
+  check_counts(
+    shape.name,
+    Counts { merges, reports },
+    Counts {
+      merges: built.function.blocks.sum(block => block.merges.size),
+      reports: built.uninitialised_reads.size,
+    },
+  )
+
+  _ = built.function.into_slots()
 }
 
-data WrongMergeCount { shape: Shape, expected: Int, actual: Int }
-data WrongReportCount { shape: Shape, expected: Int, actual: Int }
-data Stopped { shape: Shape, report: tasks.StopReport }
-
 fn main() {
-  size = match Env.args().first() {
-    some(argument) => Size(argument.to_int() else panic("the size is a number"))
-    none => 200_000
-  }
-
+  size = chosen_size(200_000)
   limits = tasks.Limits { cpu: :total(1s + cpu_per_unit * size) }
-  for shape in Shape.all {
-    start = Clock.monotonic()
-    block_count = tasks.isolated(limits, () => build(shape, size)) catch tasks.StopReport(report) {
-      fail Stopped { shape, report }
-    }
-
-    Console.print("{shape.name}: {block_count} blocks in {Clock.monotonic() - start}")
-  }
+  for shape in Shape.all { run_within(limits, shape.name, () => build(shape, size)) }
 }

@@ -2,8 +2,8 @@
 // Each constant is live in a great many blocks, but converting has to take time and memory in step
 // with the chain's length. An argument sets that length.
 import random { Rng }
-import tasks
-import ./sketches { Node, Order, Sketch, chosen_length, convert_within_limits, pick }
+import ./running { chosen_size }
+import ./sketches { Node, Order, Sketch, convert_within_limits, pick }
 
 // The last has no `else`, so each `if` ends before the next begins.
 type Joins = shared | nested | in_turn
@@ -83,18 +83,12 @@ fn Chain.sketch(self, length: Size) -> Sketch {
   sketch
 }
 
-data Stopped { chain: Chain, report: tasks.StopReport }
-
 fn main() {
-  length = chosen_length(10_000)
+  length = chosen_size(10_000)
   var rng = random.new(0)
   for _ in 0..120 {
     chain = Chain.draw(edit rng)
     function = chain.sketch(length).build(chain.numbering, chain.jump_order, edit rng)
-    time = convert_within_limits(function) catch tasks.StopReport(report) {
-      fail Stopped { chain, report }
-    }
-
-    Console.print("{chain}: converted in {time}")
+    convert_within_limits("{chain}", function)
   }
 }

@@ -1,7 +1,9 @@
 // Converts large functions of several awkward shapes to slots, and prints how long each one takes.
 // It fails on deep recursion, or quadratic work or memory. An argument sets the size.
-import ssa { Block, Builder, Function, Instruction, Value, entry }
+import ssa { Block, Function, Value, entry }
 import tasks
+import ./describing { Op, Script, block_after, set, use }
+import ./running { check_counts, chosen_size, run_within }
 
 // At the usual size, quadratic work takes far longer than this limit, which leaves room for a much
 // slower machine.
@@ -9,20 +11,6 @@ const cpu_per_unit = 150us
 
 // That's 1 GB at the usual size.
 const bytes_per_unit = 10_000
-
-data Op { operand: Value? = none }
-
-Op is Instruction {
-  fn operands(self) -> List<Value> {
-    if @operand is some(value) { [value] } else { [] }
-  }
-
-  fn rewrite_operands(edit self, replacement: pure fn(Value) -> Value) {
-    @operand = @operand.map(value => replacement(value))
-  }
-}
-
-type Script = Builder<Int, Op>
 
 type Shape =
   | interpreter
@@ -48,26 +36,12 @@ type Shape =
 
 data Counts { slots: Int, copies: Int = 0, new_blocks: Int = 0 }
 
-fn block_after(edit script: Script, sources: [Block]) -> Block {
-  block = script.add_block()
-  for source in sources { script.jump(source, block) }
-  block
-}
-
-fn set(edit script: Script, block: Block, variable: Int, operand: Value? = none) {
-  script.write(block, variable, script.append(block, Op { operand }))
-}
-
-fn use(edit script: Script, block: Block, variable: Int) {
-  _ = script.append(block, Op { operand: script.read(block, variable) })
-}
-
 fn make_constants(edit script: Script, count: Size) -> List<Value> {
-  List.filled_by(count, _ => script.append(entry, Op {}))
+  List.filled_by(count, _ => script.append(entry, :constant))
 }
 
 fn use_all(edit script: Script, block: Block, constants: [Value]) {
-  for constant in constants { _ = script.append(block, Op { operand: constant }) }
+  for constant in constants { _ = script.append(block, :use(constant)) }
 }
 
 // The last is a chain whose arms have `x = f() or K[i]`, and not just `x = K[i]`.
@@ -104,7 +78,7 @@ fn describe(edit script: Script, shape: Shape, size: Size) -> Counts {
       header = block_after(edit script, [entry])
       for at in 0..size {
         arm = block_after(edit script, [header])
-        set(edit script, arm, at % 16, script.read(arm, (at + 1) % 16))
+        set(edit script, arm, at % 16, :use(script.read(arm, (at + 1) % 16)))
         script.jump(arm, header)
       }
 
@@ -116,7 +90,7 @@ fn describe(edit script: Script, shape: Shape, size: Size) -> Counts {
       for at in 0..size / 2 {
         arm = block_after(edit script, [last])
         for variable in at % 10..50 by 10 {
-          set(edit script, arm, variable, script.read(arm, variable))
+          set(edit script, arm, variable, :use(script.read(arm, variable)))
         }
 
         last = block_after(edit script, [last, arm])
@@ -133,7 +107,7 @@ fn describe(edit script: Script, shape: Shape, size: Size) -> Counts {
         headers.push(last)
       }
 
-      set(edit script, last, 0, script.read(last, 0))
+      set(edit script, last, 0, :use(script.read(last, 0)))
       for header in reverse headers {
         last = block_after(edit script, [last])
         script.jump(last, header)
@@ -155,7 +129,7 @@ fn describe(edit script: Script, shape: Shape, size: Size) -> Counts {
     }
     // One long-lived value is an input of many merges that have nothing else to do with each other.
     :one_value_reset => {
-      zero = script.append(entry, Op {})
+      zero = script.append(entry, :constant)
       for _ in 0..size {
         script.write(last, 0, zero)
         arm = block_after(edit script, [last])
@@ -164,7 +138,7 @@ fn describe(edit script: Script, shape: Shape, size: Size) -> Counts {
         use(edit script, last, 0)
       }
 
-      _ = script.append(last, Op { operand: zero })
+      _ = script.append(last, :use(zero))
       Counts { slots: 2 * size + 2, copies: size, new_blocks: size }
     }
     // Every arm offers the merge the same long-lived value, which only overlaps its other input in
@@ -182,9 +156,9 @@ fn describe(edit script: Script, shape: Shape, size: Size) -> Counts {
     }
     // A value that no merge takes costs nothing for the blocks that it's live in.
     :distant_uses => {
-      for value in List.filled_by(size, _ => script.append(entry, Op {})) {
+      for value in List.filled_by(size, _ => script.append(entry, :constant)) {
         last = block_after(edit script, [last])
-        _ = script.append(last, Op { operand: value })
+        _ = script.append(last, :use(value))
       }
 
       Counts { slots: 2 * size }
@@ -195,7 +169,7 @@ fn describe(edit script: Script, shape: Shape, size: Size) -> Counts {
       header = block_after(edit script, [entry])
       last = header
       var arms = List<Block>()
-      for value in List.filled_by(size, _ => script.append(entry, Op {})) {
+      for value in List.filled_by(size, _ => script.append(entry, :constant)) {
         arms.push(block_after(edit script, [last]))
         script.write(arms[arms.size - 1], 0, value)
         last = block_after(edit script, [last])
@@ -212,7 +186,7 @@ fn describe(edit script: Script, shape: Shape, size: Size) -> Counts {
     // input.
     :fallbacks => {
       join = script.add_block()
-      for constant in List.filled_by(size / 2, _ => script.append(entry, Op {})) {
+      for constant in List.filled_by(size / 2, _ => script.append(entry, :constant)) {
         arm = block_after(edit script, [last])
         set(edit script, arm, 0)
         script.jump(arm, join)
@@ -229,7 +203,7 @@ fn describe(edit script: Script, shape: Shape, size: Size) -> Counts {
     // numbers, every constant shares a slot with its merge.
     :outer_joins_first | :inner_joins_first => {
       var arms = List<Block>()
-      for constant in List.filled_by(size * 33 / 100, _ => script.append(entry, Op {})) {
+      for constant in List.filled_by(size * 33 / 100, _ => script.append(entry, :constant)) {
         arms.push(block_after(edit script, [last]))
         script.write(arms[arms.size - 1], 0, constant)
         last = block_after(edit script, [last])
@@ -332,7 +306,7 @@ fn describe(edit script: Script, shape: Shape, size: Size) -> Counts {
     // last input of them all.
     :common_last_input => {
       count = size * 6 / 10
-      zero = script.append(entry, Op {})
+      zero = script.append(entry, :constant)
       for _ in 0..12 { last = block_after(edit script, [last]) }
       switch = block_after(edit script, [entry])
       arms = List.filled_by(4, _ => script.add_block())
@@ -372,30 +346,13 @@ fn convert(take function: Function<Int, Op>) -> Counts {
   }
 }
 
-data WrongCounts { shape: Shape, expected: Counts, actual: Counts }
-data Stopped { shape: Shape, report: tasks.StopReport }
-
 fn main() {
-  size = match Env.args().first() {
-    some(argument) => Size(argument.to_int() else panic("the size is a number"))
-    none => 100_000
-  }
-
+  size = chosen_size(100_000)
   limits = tasks.Limits { cpu: :total(1s + cpu_per_unit * size), memory: bytes_per_unit * size }
   for shape in Shape.all {
-    start = Clock.monotonic()
     var script = Script.new()
     expected = describe(edit script, shape, size)
     function = script.finish().function
-    built = Clock.monotonic()
-
-    actual = tasks.isolated(limits, () => convert(function)) catch tasks.StopReport(report) {
-      fail Stopped { shape, report }
-    }
-
-    if actual != expected { fail WrongCounts { shape, expected, actual } }
-    Console.print(
-      "{shape.name}: built in {built - start}, converted in {Clock.monotonic() - built}"
-    )
+    check_counts(shape.name, expected, run_within(limits, shape.name, () => convert(function)))
   }
 }

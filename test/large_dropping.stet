@@ -1,25 +1,13 @@
 // Drops jumps from large functions of several awkward shapes, and prints how long each one takes.
 // It fails on deep recursion or quadratic work. An argument sets the size.
-import ssa { Block, Builder, Function, Instruction, Jump, Value, entry }
+import ssa { Function, Jump, entry }
 import tasks
+import ./describing { Op, Script, block_after, set, use }
+import ./running { check_counts, chosen_size, run_within }
 
 // At the usual size, quadratic work takes far longer than this limit, which leaves room for a much
 // slower machine.
 const cpu_per_unit = 40us
-
-data Op { operand: Value? = none }
-
-Op is Instruction {
-  fn operands(self) -> List<Value> {
-    if @operand is some(value) { [value] } else { [] }
-  }
-
-  fn rewrite_operands(edit self, replacement: pure fn(Value) -> Value) {
-    @operand = @operand.map(value => replacement(value))
-  }
-}
-
-type Script = Builder<Int, Op>
 
 type Shape =
   | wide_switch
@@ -31,20 +19,6 @@ type Shape =
 
 // `inputs` covers all the merges.
 data Counts { empty_blocks: Int, merges: Int = 0, inputs: Int = 0 }
-
-fn block_after(edit script: Script, sources: [Block]) -> Block {
-  block = script.add_block()
-  for source in sources { script.jump(source, block) }
-  block
-}
-
-fn set(edit script: Script, block: Block, variable: Int) {
-  script.write(block, variable, script.append(block, Op {}))
-}
-
-fn use(edit script: Script, block: Block, variable: Int) {
-  _ = script.append(block, Op { operand: script.read(block, variable) })
-}
 
 // Describes a shape, lists the jumps to drop, and returns what should be left.
 fn describe(edit script: Script, edit jumps: List<Jump>, shape: Shape, size: Size) -> Counts {
@@ -120,28 +94,13 @@ fn drop(take function: Function<Int, Op>, jumps: [Jump]) -> Counts {
   }
 }
 
-data WrongCounts { shape: Shape, expected: Counts, actual: Counts }
-data Stopped { shape: Shape, report: tasks.StopReport }
-
 fn main() {
-  size = match Env.args().first() {
-    some(argument) => Size(argument.to_int() else panic("the size is a number"))
-    none => 100_000
-  }
-
+  size = chosen_size(100_000)
   limits = tasks.Limits { cpu: :total(1s + cpu_per_unit * size) }
   for shape in Shape.all {
-    start = Clock.monotonic()
     var script = Script.new(), jumps = List<Jump>()
     expected = describe(edit script, edit jumps, shape, size)
     function = script.finish().function
-    built = Clock.monotonic()
-
-    actual = tasks.isolated(limits, () => drop(function, jumps)) catch tasks.StopReport(report) {
-      fail Stopped { shape, report }
-    }
-
-    if actual != expected { fail WrongCounts { shape, expected, actual } }
-    Console.print("{shape.name}: built in {built - start}, dropped in {Clock.monotonic() - built}")
+    check_counts(shape.name, expected, run_within(limits, shape.name, () => drop(function, jumps)))
   }
 }

@@ -2,8 +2,8 @@
 // of those constants. Whatever is around them, converting has to take time and memory in step with
 // the function's size. An argument sets the number of constants.
 import random { Rng }
-import tasks
-import ./sketches { Action, Node, Order, Sketch, chosen_length, convert_within_limits, pick }
+import ./running { chosen_size }
+import ./sketches { Action, Node, Order, Sketch, convert_within_limits, pick }
 
 // In the last, an arm has `x = f() or K[i]`, and not just `x = K[i]`.
 type Choice = switch | chain | chain_with_default | chain_with_fallbacks
@@ -161,18 +161,12 @@ fn Layout.sketch(self, length: Size) -> Sketch {
   sketch
 }
 
-data Stopped { layout: Layout, report: tasks.StopReport }
-
 fn main() {
-  length = chosen_length(10_000)
+  length = chosen_size(10_000)
   var rng = random.new(0)
   for _ in 0..150 {
     layout = Layout.draw(edit rng)
     function = layout.sketch(length).build(layout.numbering, layout.jump_order, edit rng)
-    time = convert_within_limits(function) catch tasks.StopReport(report) {
-      fail Stopped { layout, report }
-    }
-
-    Console.print("{layout}: converted in {time}")
+    convert_within_limits("{layout}", function)
   }
 }
