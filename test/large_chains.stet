@@ -2,8 +2,9 @@
 // Each constant is live in a great many blocks, but converting has to take time and memory in step
 // with the chain's length. An argument sets that length.
 import random { Rng }
+import ./choices { Arms }
 import ./running { chosen_size }
-import ./sketches { Node, Order, Sketch, convert_within_limits, pick }
+import ./sketches { Order, Sketch, convert_within_limits, pick }
 
 // The last has no `else`, so each `if` ends before the next begins.
 type Joins = shared | nested | in_turn
@@ -12,9 +13,8 @@ type Setting = plain | after_loop | in_loop | in_loop_with_constants | in_inner_
 data Chain {
   joins: Joins,
   setting: Setting,
-  // An arm has `x = f() or K[i]`, and not just `x = K[i]`.
+  // These two are as in Arms.
   has_fallbacks: Bool,
-  // A test is `a and b`, so there are two ways past its arm.
   has_double_tests: Bool,
   // The last `else`, if there is one, has `x = f()`.
   has_default: Bool,
@@ -41,38 +41,30 @@ fn Chain.draw(edit rng: Rng) -> Chain {
 }
 
 // Returns the last join.
-fn Chain.add_ifs(self, edit sketch: Sketch, first_test: Int, length: Size) -> Int {
-  var last = first_test, open_arms = List<List<Int>>()
-  for at in 0..length {
-    var tests: List<Int> = [last], ends = List<Int>()
-    if @has_double_tests { tests.push(sketch.add([last])) }
-    last = tests[tests.size - 1]
-    if @has_fallbacks { ends.push(sketch.add([last], [:assign_call])) }
-    ends.push(sketch.add([ends.last() else last], [:assign(at)]))
-    if @joins is :in_turn { tests.append(ends) } else { open_arms.push(ends) }
-    last = sketch.add(tests)
+fn Chain.add_to(self, edit sketch: Sketch, first_test: Int, length: Size) -> Int {
+  arms = Arms {
+    tests: if @joins is :in_turn { :ifs_in_turn } else { :else_ifs },
+    has_fallbacks: @has_fallbacks,
+    has_double_tests: @has_double_tests,
   }
 
+  loose = arms.add_to(edit sketch, first_test, length)
+  var last = loose.otherwise
   if @has_default and @joins is not :in_turn { last = sketch.add([last], [:assign_call]) }
-  if @joins is :shared { return sketch.add(open_arms.flat_map(ends => ends) + [last]) }
-  for ends in reverse open_arms { last = sketch.add(ends + [last]) }
+  if @joins is :shared { return sketch.add(loose.of_arms() + [last]) }
+  for ends in reverse loose.by_arm { last = sketch.add(ends + [last]) }
   last
 }
 
 fn Chain.sketch(self, length: Size) -> Sketch {
-  var sketch = Sketch { nodes: [Node {}] }
+  var sketch = Sketch {}
   outer = sketch.add([0])
-  var maker = outer
-  for at in 0..length {
-    sketch.nodes[maker].actions.push(:make(at))
-    if @has_spread_constants { maker = sketch.add([maker]) }
-  }
-
+  maker = sketch.make_constants(outer, length, @has_spread_constants)
   inner = sketch.add([sketch.add([maker], [:assign_call])])
   var join = inner
   for _ in 0..=Int(@is_repeated) {
     first_test = sketch.add([join])
-    last_join = @add_ifs(edit sketch, first_test, length)
+    last_join = @add_to(edit sketch, first_test, length)
     join = sketch.add([last_join], [:print])
   }
 

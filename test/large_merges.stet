@@ -2,11 +2,9 @@
 // of those constants. Whatever is around them, converting has to take time and memory in step with
 // the function's size. An argument sets the number of constants.
 import random { Rng }
+import ./choices { Choice }
 import ./running { chosen_size }
-import ./sketches { Action, Node, Order, Sketch, convert_within_limits, pick }
-
-// In the last, an arm has `x = f() or K[i]`, and not just `x = K[i]`.
-type Choice = switch | chain | chain_with_default | chain_with_fallbacks
+import ./sketches { Order, Sketch, convert_within_limits, pick, uses_of_constants }
 
 // Where each constant is used: all in one block, in a row of blocks, or in the arms of a switch.
 type Users = one_block | row | arms
@@ -71,11 +69,7 @@ fn Code.add_to(self, edit sketch: Sketch, source: Int, length: Size) -> Int {
     :nothing => start
     :choose(choice) => choice.add_to(edit sketch, start, length)
     :use_all(users) => users.add_to(edit sketch, start, length)
-    :pad(factor) => {
-      var last = start
-      for _ in 0..factor * length { last = sketch.add([last]) }
-      last
-    }
+    :pad(factor) => sketch.pad(start, factor * length)
     :both(first, second) => {
       middle = first.add_to(edit sketch, start, length)
       second.add_to(edit sketch, middle, length)
@@ -97,25 +91,8 @@ fn Code.add_to(self, edit sketch: Sketch, source: Int, length: Size) -> Int {
   }
 }
 
-fn Choice.add_to(self, edit sketch: Sketch, start: Int, length: Size) -> Int {
-  var last = start, ends = List<Int>()
-  for at in 0..length {
-    var source = last
-    if self is :chain_with_fallbacks {
-      source = sketch.add([last], [:assign_call])
-      ends.push(source)
-    }
-
-    ends.push(sketch.add([source], [:assign(at)]))
-    if self is not :switch { last = sketch.add([last]) }
-  }
-
-  if self is :chain_with_default { ends.push(sketch.add([last], [:assign_call])) }
-  sketch.add(ends, [:print])
-}
-
 fn Users.add_to(self, edit sketch: Sketch, start: Int, length: Size) -> Int {
-  actions = List.filled_by(length, at => Action.use(at))
+  actions = uses_of_constants(length)
   match self {
     :one_block => sketch.add([start], actions)
     :row => {
@@ -151,12 +128,8 @@ fn Layout.draw(edit rng: Rng) -> Layout {
 }
 
 fn Layout.sketch(self, length: Size) -> Sketch {
-  var sketch = Sketch { nodes: [Node {}] }, maker = 0
-  for at in 0..length {
-    sketch.nodes[maker].actions.push(:make(at))
-    if @has_spread_constants { maker = sketch.add([maker]) }
-  }
-
+  var sketch = Sketch {}
+  maker = sketch.make_constants(0, length, @has_spread_constants)
   _ = @code.add_to(edit sketch, maker, length)
   sketch
 }

@@ -16,7 +16,8 @@ pub type Action = make(Int) | assign(Int) | assign_call | print | use(Int)
 pub data Node { actions: List<Action> = [], successors: List<Int> = [] }
 
 // The blocks, before they have their numbers. Constants are made in earlier ones than use them.
-pub data Sketch { nodes: List<Node> }
+// It starts with just the entry.
+pub data Sketch { nodes: List<Node> = [Node {}] }
 
 pub fn Sketch.add(edit self, sources: [Int], take actions: List<Action> = []) -> Int {
   for source in sources { @jump(source, @nodes.size) }
@@ -25,6 +26,29 @@ pub fn Sketch.add(edit self, sources: [Int], take actions: List<Action> = []) ->
 }
 
 pub fn Sketch.jump(edit self, source: Int, target: Int) { @nodes[source].successors.push(target) }
+
+// Makes them from `start` on, with a block for each if they're spread. Returns the block to go on
+// from.
+pub fn Sketch.make_constants(edit self, start: Int, count: Size, is_spread: Bool = false) -> Int {
+  var maker = start
+  for at in 0..count {
+    @nodes[maker].actions.push(:make(at))
+    if is_spread { maker = @add([maker]) }
+  }
+
+  maker
+}
+
+// Adds this many empty blocks in a row, and returns the last.
+pub fn Sketch.pad(edit self, source: Int, count: Size) -> Int {
+  var last = source
+  for _ in 0..count { last = @add([last]) }
+  last
+}
+
+pub fn uses_of_constants(count: Size) -> List<Action> {
+  List.filled_by(count, at => Action.use(at))
+}
 
 pub type Order = forward | backward | shuffled
 
